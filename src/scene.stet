@@ -1,0 +1,127 @@
+// A classroom as shapes: where each eye is, what it looks at and what can get in the way.
+import ./classroom { Classroom, body_width }
+import ./geometry { Block, Panel, Spot, Vector }
+import ./plan { Obstacle, Plan, Room, Seat, WallArea }
+
+// A newcomer is the imagined pupil for whom an empty seat is graded.
+pub type Who = teacher | pupil(Size) | newcomer
+
+pub data Person { who: Who, spot: Spot, eye_height: Int }
+
+// Obstacles and pupils are numbered by their positions in the plan.
+pub type Blocker = obstacle(Size) | person(Who)
+
+// A person is two solids, a head and a body, so that others can see over their shoulders.
+pub data Solid { blocker: Blocker, block: Block }
+
+pub type Scene {
+  pub readonly plan: Frozen<Plan>,
+  pub readonly teacher: Person,
+  pub readonly pupils: List<Person>,
+  pub readonly solids: List<Solid>,
+}
+
+// These sizes are in centimetres. A rise or a drop is measured from the eyes.
+const head_width = 16
+const head_rise = 12
+const face_rise = 6
+const face_drop = 12
+
+table Build | shoulder_drop: Int | hands_drop: Int | hands_width: Int {
+  child     | 18                 | 30              | 40
+  adult     | 22                 | 45              | 60
+}
+
+pub fn Scene.new(classroom: Classroom) -> Scene {
+  plan = classroom.plan
+  teacher = Person {
+    who: :teacher,
+    spot: Spot { x: plan.teacher.x, y: plan.teacher.y },
+    eye_height: plan.teacher.eye_height,
+  }
+
+  pupils = List.filled_by(plan.pupils.size, pupil => seated_pupil(classroom, pupil))
+  obstacles = List.filled_by(plan.obstacles.size, at => {
+    Solid { blocker: :obstacle(at), block: obstacle_block(plan.room, plan.obstacles[at]) }
+  })
+
+  people = [teacher.head(), teacher.body()]
+  solids = obstacles + people + pupils.map(p => p.head()) + pupils.map(p => p.body())
+  Scene { plan, teacher, pupils, solids }
+}
+
+fn seated_pupil(classroom: Classroom, at: Size) -> Person {
+  pupil = classroom.plan.pupils[at]
+  seat = classroom.plan.seats[classroom.seating.seat_of[at]]
+  Person { who: :pupil(at), spot: Spot { x: seat.x, y: seat.y }, eye_height: pupil.eye_height }
+}
+
+// Someone as short as the shortest pupil, who joins the class in this seat.
+pub fn Scene.newcomer(self, seat: Seat) -> Person {
+  shortest = @pupils.min_by(pupil => pupil.eye_height) else panic("a classroom has a pupil")
+  Person { who: :newcomer, spot: Spot { x: seat.x, y: seat.y }, eye_height: shortest.eye_height }
+}
+
+pub fn Person.eye(self) -> Vector { @spot.at_height(@eye_height) }
+
+pub fn Person.face_toward(self, viewer: Spot) -> Panel {
+  panel_toward(@spot, viewer, head_width, @eye_height - face_drop, @eye_height + face_rise)
+}
+
+// The space below the chin in which most signs are made.
+pub fn Person.hands_toward(self, viewer: Spot) -> Panel {
+  bottom = @eye_height - @build().hands_drop
+  panel_toward(@spot, viewer, @build().hands_width, bottom, @eye_height - face_drop)
+}
+
+fn Person.build(self) -> Build {
+  if @who is :teacher { :adult } else { :child }
+}
+
+fn Person.shoulder_height(self) -> Int { @eye_height - @build().shoulder_drop }
+
+fn Person.head(self) -> Solid {
+  block = block_around(@spot, head_width, head_width, @shoulder_height(), @eye_height + head_rise)
+  Solid { blocker: :person(@who), block }
+}
+
+fn Person.body(self) -> Solid {
+  block = block_around(@spot, body_width, body_width, 0, @shoulder_height())
+  Solid { blocker: :person(@who), block }
+}
+
+// A panel around `centre` that's square on to the viewer, to the nearest centimetre.
+fn panel_toward(centre: Spot, viewer: Spot, width: Int, bottom: Int, top: Int) -> Panel {
+  x_apart = F64(viewer.x - centre.x)
+  y_apart = F64(viewer.y - centre.y)
+  scale = F64(width) / 2.0 / (x_apart * x_apart + y_apart * y_apart).sqrt()
+  x = (y_apart * scale).round().to_int() else panic("two people are never in one place")
+  y = (-x_apart * scale).round().to_int() else panic("two people are never in one place")
+  start = Spot { x: centre.x - x, y: centre.y - y }
+  Panel { start, end: Spot { x: centre.x + x, y: centre.y + y }, bottom, top }
+}
+
+fn obstacle_block(room: Room, obstacle: Obstacle) -> Block {
+  centre = Spot { x: obstacle.x, y: obstacle.y }
+  top = obstacle.top else room.height
+  block_around(centre, obstacle.width, obstacle.depth, obstacle.bottom, top)
+}
+
+// An odd width or depth is rounded up, so that the block is never smaller than the real thing.
+fn block_around(centre: Spot, width: Int, depth: Int, bottom: Int, top: Int) -> Block {
+  Block {
+    low: Vector { x: centre.x - width.ceil_div(2), y: centre.y - depth.ceil_div(2), z: bottom },
+    high: Vector { x: centre.x + width.ceil_div(2), y: centre.y + depth.ceil_div(2), z: top },
+  }
+}
+
+pub fn wall_panel(room: Room, area: WallArea) -> Panel {
+  (start, end) = match area.wall {
+    :front => (Spot { x: area.from, y: 0 }, Spot { x: area.to, y: 0 })
+    :back => (Spot { x: area.from, y: room.depth }, Spot { x: area.to, y: room.depth })
+    :left => (Spot { x: 0, y: area.from }, Spot { x: 0, y: area.to })
+    :right => (Spot { x: room.width, y: area.from }, Spot { x: room.width, y: area.to })
+  }
+
+  Panel { start, end, bottom: area.bottom, top: area.top }
+}

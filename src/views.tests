@@ -1,0 +1,72 @@
+import ./classroom { Classroom }
+import ./plan { Obstacle, Plan }
+import ./samples
+
+const asha = Who.pupil(0)
+const bikash = Who.pupil(1)
+
+fn person(scene: Scene, who: Who) -> Person {
+  if who is :pupil(at) { scene.pupils[at] } else { scene.teacher }
+}
+
+fn signing(sample: Plan, viewer: Who, signer: Who) -> List<Problem> {
+  scene = Scene(Classroom(sample))
+  of_signer(scene, person(scene, viewer), person(scene, signer)).problems
+}
+
+fn board(sample: Plan, viewer: Who) -> List<Problem> {
+  scene = Scene(Classroom(sample))
+  of_board(scene, person(scene, viewer)).problems
+}
+
+test "every view across an empty room is clear" {
+  viewer = each(asha, bikash, Who.teacher)
+  signer = each(asha, bikash, Who.teacher)
+  if viewer != signer { expect signing(samples.two_pupils(), viewer, signer) == [] }
+  expect board(samples.two_pupils(), viewer) == []
+}
+
+test "a pillar hides the teacher only from the pupil behind it" {
+  var sample = samples.two_pupils()
+  sample.obstacles.push(Obstacle { name: "pillar", x: 200, y: 250, width: each(1, 30), depth: 1 })
+  expect signing(sample, asha, :teacher)
+    == [:hidden(:face, :obstacle(0)), :hidden(:hands, :obstacle(0))]
+  expect signing(sample, bikash, :teacher) == []
+}
+
+test "a lectern can hide just the hands, and a hanging chart just the face" {
+  var sample = samples.two_pupils()
+  sample.obstacles = [Obstacle { name: "lectern", x: 200, y: 130, width: 50, depth: 20, top: 110 }]
+  expect signing(sample, asha, :teacher) == [:hidden(:hands, :obstacle(0))]
+
+  sample.obstacles = [Obstacle { name: "chart", x: 200, y: 130, width: 50, depth: 2, bottom: 140 }]
+  expect signing(sample, asha, :teacher) == [:hidden(:face, :obstacle(0))]
+}
+
+test "a high desk blocks one direction and not the other" {
+  var sample = samples.two_pupils()
+  sample.obstacles.push(Obstacle { name: "desk", x: 230, y: 400, width: 20, depth: 60, top: 85 })
+  expect signing(sample, asha, bikash) == []
+  expect signing(sample, bikash, asha) == [:hidden(:hands, :obstacle(0))]
+}
+
+test "a pupil sees over a short classmate, but not over a tall one" {
+  var sample = samples.two_pupils()
+  sample.seats[1].x = 200
+  sample.seats[1].y = 300
+  sample.pupils[1].eye_height = 89
+  expect signing(sample, asha, :teacher) == []
+
+  sample.pupils[1].eye_height = 90
+  expect signing(sample, asha, :teacher) == [:hidden(:hands, :person(bikash))]
+
+  sample.pupils[1].eye_height = 125
+  expect signing(sample, asha, :teacher)
+    == [:hidden(:face, :person(bikash)), :hidden(:hands, :person(bikash))]
+}
+
+test "the teacher can be in the way of the board" {
+  var sample = samples.two_pupils()
+  sample.teacher.x = 400
+  expect board(sample, bikash) == [:hidden(:board, :person(:teacher))]
+}
