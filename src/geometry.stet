@@ -20,6 +20,21 @@ pub type Stretch = in_front | behind
 
 pub fn Spot.at_height(self, z: Int) -> Vector { Vector { x: @x, y: @y, z } }
 
+// The distance along the floor. It's rounded up, so it's within a limit only if the exact one is.
+pub fn Spot.distance_to(self, other: Spot) -> Int {
+  squared = (other.x - @x) * (other.x - @x) + (other.y - @y) * (other.y - @y)
+  root = squared.isqrt()
+  if root * root == squared { root } else { root + 1 }
+}
+
+// How far someone here who faces one way has to turn to face `other`, to the nearest degree. It's
+// from -180 to 179, and positive for a turn to the right.
+pub fn Spot.turn_to(self, facing: Int, other: Spot) -> Int {
+  degrees = F64(other.x - @x).atan2(F64(@y - other.y)).to_degrees()
+  bearing = degrees.round().to_int() else panic("an angle is finite")
+  (bearing - facing + 180).floor_mod(360) - 180
+}
+
 fn Vector.minus(self, other: Vector) -> Vector {
   Vector { x: @x - other.x, y: @y - other.y, z: @z - other.z }
 }

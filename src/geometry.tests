@@ -31,6 +31,20 @@ test "what's past the panel is only its background, and what's behind the eye is
   expect not ahead.meets(each(Stretch.all), block((-9, 9), (-20, -10), (0, 300)))
 }
 
+test "a distance is rounded up" {
+  expect Spot { x: 1, y: 1 }.distance_to(Spot { x: 301, y: 401 }) == 500
+  expect Spot { x: 0, y: 0 }.distance_to(Spot { x: 500, y: 1 }) == 501
+}
+
+test "a turn takes the short way round" {
+  here = Spot { x: 0, y: 0 }
+  expect here.turn_to(each(0, 360), Spot { x: 0, y: -5 }) == 0
+  expect here.turn_to(0, Spot { x: 5, y: 0 }) == 90
+  expect here.turn_to(0, Spot { x: 0, y: 5 }) == -180
+  expect here.turn_to(350, Spot { x: 5, y: -5 }) == 55
+  expect here.turn_to(10, Spot { x: -5, y: -5 }) == -55
+}
+
 // The model knows nothing of planes. A point of the beam is eye + s * corner + u * across + v * up,
 // with 0 < u, v < s, so meeting a block is a system of inequalities in s, u and v.
 fn model_meets(eye: Vector, panel: Panel, stretch: Stretch, solid: Block) -> Bool {

@@ -1,12 +1,19 @@
 // A classroom as shapes: where each eye is, what it looks at and what can get in the way.
 import ./classroom { Classroom, body_width }
 import ./geometry { Block, Panel, Spot, Vector }
-import ./plan { Obstacle, Plan, Room, Seat, WallArea }
+import ./plan { Direction, Extent, Obstacle, Plan, Room, Seat, Turn, WallArea }
 
 // A newcomer is the imagined pupil for whom an empty seat is graded.
 pub type Who = teacher | pupil(Size) | newcomer
 
-pub data Person { who: Who, spot: Spot, eye_height: Int }
+pub data Person {
+  who: Who,
+  spot: Spot,
+  eye_height: Extent,
+  facing: Direction,
+  max_distance: Extent,
+  max_turn: Turn,
+}
 
 // Obstacles and pupils are numbered by their positions in the plan.
 pub type Blocker = obstacle(Size) | person(Who)
@@ -38,6 +45,9 @@ pub fn Scene.new(classroom: Classroom) -> Scene {
     who: :teacher,
     spot: Spot { x: plan.teacher.x, y: plan.teacher.y },
     eye_height: plan.teacher.eye_height,
+    facing: 180,
+    max_distance: plan.limits.max_distance,
+    max_turn: 180,  // The teacher isn't tied to a seat, and can face anyone.
   }
 
   pupils = List.filled_by(plan.pupils.size, pupil => seated_pupil(classroom, pupil))
@@ -53,13 +63,27 @@ pub fn Scene.new(classroom: Classroom) -> Scene {
 fn seated_pupil(classroom: Classroom, at: Size) -> Person {
   pupil = classroom.plan.pupils[at]
   seat = classroom.plan.seats[classroom.seating.seat_of[at]]
-  Person { who: :pupil(at), spot: Spot { x: seat.x, y: seat.y }, eye_height: pupil.eye_height }
+  Person {
+    who: :pupil(at),
+    spot: Spot { x: seat.x, y: seat.y },
+    eye_height: pupil.eye_height,
+    facing: seat.facing,
+    max_distance: pupil.max_distance else classroom.plan.limits.max_distance,
+    max_turn: pupil.max_turn else classroom.plan.limits.max_turn,
+  }
 }
 
 // Someone as short as the shortest pupil, who joins the class in this seat.
 pub fn Scene.newcomer(self, seat: Seat) -> Person {
   shortest = @pupils.min_by(pupil => pupil.eye_height) else panic("a classroom has a pupil")
-  Person { who: :newcomer, spot: Spot { x: seat.x, y: seat.y }, eye_height: shortest.eye_height }
+  Person {
+    who: :newcomer,
+    spot: Spot { x: seat.x, y: seat.y },
+    eye_height: shortest.eye_height,
+    facing: seat.facing,
+    max_distance: @plan.limits.max_distance,
+    max_turn: @plan.limits.max_turn,
+  }
 }
 
 pub fn Person.eye(self) -> Vector { @spot.at_height(@eye_height) }

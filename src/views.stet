@@ -1,10 +1,17 @@
 // What one person can see of another, or of the board. Each direction is a view of its own.
-import ./geometry { Beam }
+import ./geometry { Beam, Spot }
 import ./scene { Blocker, Person, Scene, Who, wall_panel }
 
 pub type Target = face | hands | board
 
-pub type Problem = | hidden(Target, Blocker)
+pub type Problem =
+  | hidden(Target, Blocker)
+  | too_far(distance: Int, limit: Int)
+  | too_much_turn(turn: Int, limit: Int)
+  | faces_away
+
+// Signing can be read from the side, but not from any farther round.
+const side_on_degrees = 90
 
 // All that spoils a view, and not just the first thing found.
 pub data View { problems: List<Problem> }
@@ -20,6 +27,8 @@ pub fn of_signer(scene: Scene, viewer: Person, signer: Person) -> View {
   var view = View { problems: [] }
   view.note_blockers(scene, :face, face, [viewer.who, signer.who])
   view.note_blockers(scene, :hands, hands, [viewer.who, signer.who])
+  view.note_limits(viewer, signer.spot, signer.spot)
+  if faces_away(signer, viewer.spot) { view.problems.push(:faces_away) }
   view
 }
 
@@ -29,6 +38,7 @@ pub fn of_board(scene: Scene, viewer: Person) -> View {
   beam = Beam(viewer.eye(), board)
   var view = View { problems: [] }
   view.note_blockers(scene, :board, beam, [viewer.who])
+  view.note_limits(viewer, board.start, board.end)
   view
 }
 
@@ -38,4 +48,25 @@ fn View.note_blockers(edit self, scene: Scene, target: Target, beam: Beam, ends:
     if solid.blocker is :person(who) and ends.has(who) { continue }
     if beam.meets(:in_front, solid.block) { @problems.push_unique(:hidden(target, solid.blocker)) }
   }
+}
+
+// The viewer has to be able to look at everything from `start` to `end`.
+fn View.note_limits(edit self, viewer: Person, start: Spot, end: Spot) {
+  distance = max(viewer.spot.distance_to(start), viewer.spot.distance_to(end))
+  if distance > viewer.max_distance { @problems.push(:too_far(distance, viewer.max_distance)) }
+
+  turn = widest_turn(viewer, start, end)
+  if turn > viewer.max_turn { @problems.push(:too_much_turn(turn, viewer.max_turn)) }
+}
+
+fn widest_turn(viewer: Person, start: Spot, end: Spot) -> Int {
+  to_start = viewer.spot.turn_to(viewer.facing, start)
+  to_end = viewer.spot.turn_to(viewer.facing, end)
+  crosses_straight_behind = (to_start - to_end).abs() > 180
+  if crosses_straight_behind { 180 } else { max(to_start.abs(), to_end.abs()) }
+}
+
+// Whether the signer's back is to the viewer, even once they've turned as far as they can.
+fn faces_away(signer: Person, viewer: Spot) -> Bool {
+  signer.spot.turn_to(signer.facing, viewer).abs() > signer.max_turn + side_on_degrees
 }

@@ -70,3 +70,44 @@ test "the teacher can be in the way of the board" {
   sample.teacher.x = 400
   expect board(sample, bikash) == [:hidden(:board, :person(:teacher))]
 }
+
+test "the viewer's own distance limit counts, and not the signer's" {
+  var sample = samples.two_pupils()
+  sample.pupils[0].max_distance = 200
+  expect signing(sample, asha, bikash) == []
+
+  sample.pupils[0].max_distance = 199
+  expect signing(sample, asha, bikash) == [:too_far(200, 199)]
+  expect signing(sample, bikash, asha) == []
+}
+
+test "a pupil's own turning limit replaces that of the class" {
+  var sample = samples.two_pupils()
+  sample.limits.max_turn = 89
+  sample.pupils[1].max_turn = 90
+  expect signing(sample, asha, bikash) == [:too_much_turn(90, 89)]
+  expect signing(sample, bikash, asha) == []
+}
+
+test "the board's far end has to be within both limits" {
+  var sample = samples.two_pupils()
+  sample.limits.max_distance = 499
+  sample.limits.max_turn = 36
+  expect board(sample, asha) == [:too_far(500, 499), :too_much_turn(37, 36)]
+}
+
+test "a board that's straight behind needs a half turn, though its ends need less" {
+  var sample = samples.two_pupils()
+  sample.limits.max_turn = 170
+  sample.seats[1].facing = 180
+  expect board(sample, bikash) == [:too_much_turn(180, 170)]
+}
+
+test "a signer in front has to be able to turn side on" {
+  var sample = samples.two_pupils()
+  for edit seat in sample.seats { seat.facing = 90 }
+  expect signing(sample, asha, bikash) == []
+
+  sample.pupils[1].max_turn = 89
+  expect signing(sample, asha, bikash) == [:faces_away]
+}
