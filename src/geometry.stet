@@ -35,6 +35,14 @@ pub fn Spot.turn_to(self, facing: Int, other: Spot) -> Int {
   (bearing - facing + 180).floor_mod(360) - 180
 }
 
+pub fn Block.mirrored_at_x(self, x: Int) -> Block {
+  Block { low: Vector { ..@low, x: 2 * x - @high.x }, high: Vector { ..@high, x: 2 * x - @low.x } }
+}
+
+pub fn Block.mirrored_at_y(self, y: Int) -> Block {
+  Block { low: Vector { ..@low, y: 2 * y - @high.y }, high: Vector { ..@high, y: 2 * y - @low.y } }
+}
+
 fn Vector.minus(self, other: Vector) -> Vector {
   Vector { x: @x - other.x, y: @y - other.y, z: @z - other.z }
 }

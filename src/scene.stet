@@ -1,7 +1,7 @@
 // A classroom as shapes: where each eye is, what it looks at and what can get in the way.
 import ./classroom { Classroom, body_width }
 import ./geometry { Block, Panel, Spot, Vector }
-import ./plan { Direction, Extent, Obstacle, Plan, Room, Seat, Turn, WallArea }
+import ./plan { Direction, Extent, Obstacle, Plan, Room, Seat, Turn, Wall, WallArea }
 
 // A newcomer is the imagined pupil for whom an empty seat is graded.
 pub type Who = teacher | pupil(Size) | newcomer
@@ -148,4 +148,28 @@ pub fn wall_panel(room: Room, area: WallArea) -> Panel {
   }
 
   Panel { start, end, bottom: area.bottom, top: area.top }
+}
+
+// A window's glass, as a thin block just outside its wall.
+pub fn pane(room: Room, area: WallArea) -> Block {
+  panel = wall_panel(room, area)
+  var block = Block { low: panel.start.at_height(area.bottom), high: panel.end.at_height(area.top) }
+  match area.wall {
+    :front => block.low.y -= 1
+    :back => block.high.y += 1
+    :left => block.low.x -= 1
+    :right => block.high.x += 1
+  }
+
+  block
+}
+
+// Where a block would seem to be, if this wall were a mirror.
+pub fn reflection(room: Room, wall: Wall, block: Block) -> Block {
+  match wall {
+    :front => block.mirrored_at_y(0)
+    :back => block.mirrored_at_y(room.depth)
+    :left => block.mirrored_at_x(0)
+    :right => block.mirrored_at_x(room.width)
+  }
 }

@@ -1,11 +1,12 @@
 // What one person can see of another, or of the board. Each direction is a view of its own.
 import ./geometry { Beam, Spot }
-import ./scene { Blocker, Person, Scene, Who, wall_panel }
+import ./scene { Blocker, Person, Scene, Who, pane, reflection, wall_panel }
 
 pub type Target = face | hands | board
 
 pub type Problem =
   | hidden(Target, Blocker)
+  | glare(Target, window: Size)
   | too_far(distance: Int, limit: Int)
   | too_much_turn(turn: Int, limit: Int)
   | faces_away
@@ -27,6 +28,8 @@ pub fn of_signer(scene: Scene, viewer: Person, signer: Person) -> View {
   var view = View { problems: [] }
   view.note_blockers(scene, :face, face, [viewer.who, signer.who])
   view.note_blockers(scene, :hands, hands, [viewer.who, signer.who])
+  view.note_windows_behind(scene, :face, face)
+  view.note_windows_behind(scene, :hands, hands)
   view.note_limits(viewer, signer.spot, signer.spot)
   if faces_away(signer, viewer.spot) { view.problems.push(:faces_away) }
   view
@@ -38,6 +41,7 @@ pub fn of_board(scene: Scene, viewer: Person) -> View {
   beam = Beam(viewer.eye(), board)
   var view = View { problems: [] }
   view.note_blockers(scene, :board, beam, [viewer.who])
+  if scene.plan.board.shiny { view.note_reflected_windows(scene, beam) }
   view.note_limits(viewer, board.start, board.end)
   view
 }
@@ -47,6 +51,23 @@ fn View.note_blockers(edit self, scene: Scene, target: Target, beam: Beam, ends:
   for solid in scene.solids {
     if solid.blocker is :person(who) and ends.has(who) { continue }
     if beam.meets(:in_front, solid.block) { @problems.push_unique(:hidden(target, solid.blocker)) }
+  }
+}
+
+fn View.note_windows_behind(edit self, scene: Scene, target: Target, beam: Beam) {
+  for at, window in scene.plan.windows {
+    if window.bright and beam.meets(:behind, pane(scene.plan.room, window.on)) {
+      @problems.push(:glare(target, at))
+    }
+  }
+}
+
+// A window shines in the board if its mirror image is behind the board.
+fn View.note_reflected_windows(edit self, scene: Scene, beam: Beam) {
+  room = scene.plan.room
+  for at, window in scene.plan.windows {
+    image = reflection(room, scene.plan.board.on.wall, pane(room, window.on))
+    if window.bright and beam.meets(:behind, image) { @problems.push(:glare(:board, at)) }
   }
 }
 

@@ -1,5 +1,5 @@
 import ./classroom { Classroom }
-import ./plan { Obstacle, Plan }
+import ./plan { Obstacle, Plan, Wall, WallArea, Window }
 import ./samples
 
 const asha = Who.pupil(0)
@@ -110,4 +110,49 @@ test "a signer in front has to be able to turn side on" {
 
   sample.pupils[1].max_turn = 89
   expect signing(sample, asha, bikash) == [:faces_away]
+}
+
+fn window_on(wall: Wall, from: Int, to: Int, bottom: Int = 50) -> Window {
+  Window { name: "window", on: WallArea { wall, from, to, bottom, top: 250 } }
+}
+
+test "a bright window behind the teacher dazzles only those in line with it" {
+  var sample = samples.two_pupils()
+  sample.windows = [window_on(:front, 180, 280)]
+  expect signing(sample, asha, :teacher) == [:glare(:face, 0), :glare(:hands, 0)]
+  expect signing(sample, bikash, :teacher) == []
+  expect signing(sample, :teacher, asha) == []
+
+  sample.windows[0].bright = false
+  expect signing(sample, asha, :teacher) == []
+}
+
+test "a window on any wall dazzles in one direction only" {
+  (glass, viewer, signer) = each(
+    (window_on(:left, 350, 450), bikash, asha),
+    (window_on(:right, 350, 450), asha, bikash),
+    (window_on(:back, 150, 250, bottom: 0), Who.teacher, asha),
+  )
+  sample = Plan { ..samples.two_pupils(), windows: [glass] }
+  expect signing(sample, viewer, signer) == [:glare(:face, 0), :glare(:hands, 0)]
+  expect signing(sample, signer, viewer) == []
+}
+
+test "a pupil who looks up sees a window that's higher than the teacher's head" {
+  var sample = samples.two_pupils()
+  sample.windows = [window_on(:front, 180, 280, bottom: 174)]
+  expect signing(sample, asha, :teacher) == [:glare(:face, 0)]
+
+  sample.windows = [window_on(:front, 180, 280, bottom: 175)]
+  expect signing(sample, asha, :teacher) == []
+}
+
+test "only a shiny board reflects a window, and only toward some seats" {
+  var sample = samples.two_pupils()
+  sample.windows = [window_on(:right, 450, 550), window_on(:front, 500, 600)]
+  expect board(sample, asha) == []
+
+  sample.board.shiny = true
+  expect board(sample, asha) == [:glare(:board, 0)]
+  expect board(sample, bikash) == []
 }
