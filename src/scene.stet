@@ -86,6 +86,10 @@ pub fn Scene.newcomer(self, seat: Seat) -> Person {
   }
 }
 
+pub fn Scene.classmates_of(self, person: Person) -> List<Person> {
+  @pupils.filter(pupil => pupil.who != person.who)
+}
+
 pub fn Person.eye(self) -> Vector { @spot.at_height(@eye_height) }
 
 pub fn Person.face_toward(self, viewer: Spot) -> Panel {

@@ -1,0 +1,52 @@
+// Grades a seat for lessons and for discussion, by what its pupil sees and who sees them.
+import ./plan { Percent }
+import ./scene { Person, Scene }
+import ./views
+
+pub table Grade | passes: Bool {
+  poor          | false
+  fair          | true
+  good          | true
+}
+
+pub data Grades { sees_teacher: Bool, lessons: Grade, discussion: Grade }
+
+pub fn Grades.both_pass(self) -> Bool { @lessons.passes and @discussion.passes }
+
+pub fn of(scene: Scene, pupil: Person) -> Grades {
+  // A seat that can't see the teacher's signing never passes, however good its other views.
+  claim result.sees_teacher == views.of_signer(scene, pupil, scene.teacher).is_clear()
+  claim if result.lessons.passes or result.discussion.passes { result.sees_teacher }
+  claim result.lessons.passes == (result.sees_teacher and views.of_board(scene, pupil).is_clear())
+
+  if not sees(scene, pupil, scene.teacher) {
+    return Grades { sees_teacher: false, lessons: :poor, discussion: :poor }
+  }
+
+  lessons = for_lessons(scene, pupil)
+  Grades { sees_teacher: true, lessons, discussion: for_discussion(scene, pupil) }
+}
+
+fn for_lessons(scene: Scene, pupil: Person) -> Grade {
+  if not views.of_board(scene, pupil).is_clear() { return :poor }
+  if sees(scene, scene.teacher, pupil) { :good } else { :fair }
+}
+
+fn for_discussion(scene: Scene, pupil: Person) -> Grade {
+  classmates = scene.classmates_of(pupil)
+  seen = classmates.count(classmate => sees(scene, pupil, classmate))
+  if seen < classmates_needed(classmates.size, scene.plan.limits.classmates_percent) {
+    return :poor
+  }
+
+  if seen < classmates.size or not sees(scene, scene.teacher, pupil) { return :fair }
+  if classmates.all(classmate => sees(scene, classmate, pupil)) { :good } else { :fair }
+}
+
+pub fn classmates_needed(classmates: Size, percent: Percent) -> Int {
+  (classmates * percent).ceil_div(100)
+}
+
+fn sees(scene: Scene, viewer: Person, signer: Person) -> Bool {
+  views.of_signer(scene, viewer, signer).is_clear()
+}
