@@ -1,4 +1,5 @@
 // Grades a seat for lessons and for discussion, by what its pupil sees and who sees them.
+import ./classroom { Classroom }
 import ./plan { Percent }
 import ./scene { Person, Scene }
 import ./views
@@ -12,6 +13,12 @@ pub table Grade | passes: Bool {
 pub data Grades { sees_teacher: Bool, lessons: Grade, discussion: Grade }
 
 pub fn Grades.both_pass(self) -> Bool { @lessons.passes and @discussion.passes }
+
+// Each pupil's grades, in the plan's order.
+pub fn of_class(classroom: Classroom) -> List<Grades> {
+  scene = Scene(classroom)
+  scene.pupils.map(pupil => of(scene, pupil))
+}
 
 pub fn of(scene: Scene, pupil: Person) -> Grades {
   // A seat that can't see the teacher's signing never passes, however good its other views.

@@ -1,5 +1,6 @@
 // Plans for the other tests to start from.
-import ./plan { Board, Limits, Plan, Pupil, Room, Seat, Teacher, WallArea }
+import random
+import ./plan { Board, Limits, Obstacle, Plan, Pupil, Room, Seat, Teacher, Wall, WallArea, Window }
 
 // Asha and Bikash sit side by side, 2 m apart, and can see everything. The teacher stands to the
 // left of the board, straight ahead of Asha.
@@ -15,4 +16,47 @@ pub fn two_pupils() -> Plan {
       Pupil { name: "Bikash", seat: "B", eye_height: 100 },
     ],
   }
+}
+
+// The same room with up to eight seats scattered in it, some of them empty, and a mix of pupils,
+// furniture and windows.
+pub fn scattered(seed: u32) -> Plan {
+  var rng = random.new(seed), sample = Plan { ..two_pupils(), seats: [], pupils: [] }
+  sample.limits.classmates_percent = rng.below(5) * 25
+  sample.board.shiny = rng.below(4) == 0
+
+  var cells = List.filled_by(24, cell => cell)
+  rng.shuffle(edit cells)
+  for at, cell in cells[..2 + rng.below(7)] {
+    x = 100 + cell % 6 * 70 + rng.below(40)
+    y = 200 + cell / 6 * 70 + rng.below(40)
+    sample.seats.push(Seat { name: "{at}", x, y, facing: (320 + rng.below(80)) % 360 })
+    if at > 0 and rng.below(5) == 0 { continue }
+    sample.pupils.push(Pupil {
+      name: "pupil {at}",
+      seat: "{at}",
+      eye_height: 80 + rng.below(50),
+      max_distance: 350 + rng.below(400),
+      max_turn: 60 + rng.below(121),
+    })
+  }
+
+  for at in 0..rng.below(4) {
+    sample.obstacles.push(Obstacle {
+      name: "obstacle {at}",
+      x: 100 + rng.below(450),
+      y: 100 + rng.below(400),
+      width: 1 + rng.below(60),
+      depth: 1 + rng.below(60),
+      top: 70 + rng.below(70),
+    })
+  }
+
+  for at in 0..rng.below(3) {
+    from = rng.below(500)
+    on = WallArea { wall: Wall.all[rng.below(4)], from, to: from + 100, bottom: 100, top: 220 }
+    sample.windows.push(Window { name: "window {at}", on, bright: rng.below(4) > 0 })
+  }
+
+  sample
 }
