@@ -6,10 +6,12 @@ import ./classroom { Classroom }
 import ./plan { Plan }
 import ./report
 import ./survey
+import ./swaps
 
 // Judges whether deaf pupils can see the teacher, the board and each other.
 type Command =
   | check(plan: cli.File)  // grade each seat, and name what spoils its views
+  | swaps(plan: cli.File)  // suggest seat swaps that help, and make nobody fail
 
 Command is cli.Cli
 
@@ -27,9 +29,16 @@ fn check_seats(classroom: Classroom) -> Outcome {
   Outcome { output: report.of_survey(classroom.plan, seats), exit_code }
 }
 
+fn suggest_swaps(classroom: Classroom) -> Outcome {
+  suggestions = swaps.suggest(classroom)
+  end = suggestions.last()?.after else swaps.Graded(classroom)
+  Outcome { output: report.of_swaps(suggestions, end) }
+}
+
 fn run(command: Command) -> Outcome {
   match command {
     :check(file) => check_seats(load(file))
+    :swaps(file) => suggest_swaps(load(file))
   }
 }
 

@@ -53,6 +53,44 @@ test "a pupil who fails is given the reasons, and the exit code is 1" with scena
   })
 }
 
+test "the example's swaps say who moves and who gains" with scenarios {
+  stdout = """
+    Make these changes in order. It's safe to stop after any of them.
+
+    1. Move Asha from seat A to D, and Kiran from seat D to A.
+       Asha: now sees the teacher; lessons FAIL to good; discussion FAIL to fair
+       Bikash: discussion good to fair
+       Kiran: now sees the teacher; discussion FAIL to fair
+
+    2. Move Pasang from seat G to E.
+       Asha: discussion fair to good
+       Dolma: discussion fair to good
+       Pasang: now sees the teacher; lessons FAIL to good; discussion FAIL to good
+
+    3. Move Kiran from seat A to E, and Pasang from seat E to A.
+       Kiran: lessons FAIL to good; discussion fair to good
+       Pasang: lessons good to fair; discussion good to fair
+
+    4. Move Dolma from seat C to A, and Pasang from seat A to C.
+       Bikash: discussion fair to good
+       Dolma: lessons good to fair; discussion good to fair
+       Pasang: lessons fair to good; discussion fair to good
+
+    Still failing: Maya.
+
+    """
+  with_tool(() => {
+    expect run_on("swaps", Plan.from_json(example)) == CommandResult { stdout }
+  })
+}
+
+test "a class that needs no swaps is told so" with scenarios {
+  stdout = "No single swap would help without harming someone.\n\nEvery pupil passes.\n"
+  with_tool(() => {
+    expect run_on("swaps", samples.two_pupils()) == CommandResult { stdout }
+  })
+}
+
 test "a name may be in Nepali, but can't control the terminal" with scenarios {
   var sample = samples.two_pupils()
   sample.pupils[0].name = "आशा\u{1b}"

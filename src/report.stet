@@ -1,10 +1,11 @@
 // Puts the library's answers into words for a teacher.
 import printf
 import unicode
-import ./grades { Grade }
+import ./grades { Grade, Grades }
 import ./plan { Plan }
 import ./scene { Blocker, Who }
 import ./survey { SeatSurvey }
+import ./swaps { Graded, Suggestion }
 import ./views { Problem, Target, View }
 
 // A table of grades, and then what spoils each seat's views.
@@ -24,6 +25,31 @@ pub fn of_survey(plan: Plan, seats: [SeatSurvey]) -> Text {
   }
 
   grade_table(plan, seats) + printable(lines)
+}
+
+// The swaps to make, whose grades each one changes, and who fails at the `end` of them.
+pub fn of_swaps(suggestions: [Suggestion], end: Graded) -> Text {
+  plan = end.classroom.plan
+  var lines = List<Text>()
+  lines.push(
+    if suggestions.is_empty() {
+      "No single swap would help without harming someone."
+    } else {
+      "Make these changes in order. It's safe to stop after any of them."
+    }
+  )
+  for at, step in suggestions {
+    lines += ["", "{at + 1}. {instruction(step)}"]
+    for pupil, before in step.before.grades {
+      after = step.after.grades[pupil]
+      if after != before {
+        lines.push("   {plan.pupils[pupil].name}: {changes(before, after)}")
+      }
+    }
+  }
+
+  lines += ["", who_fails(end)]
+  printable(lines)
 }
 
 // Names come from the plan's file, so they mustn't be able to control the terminal.
@@ -98,6 +124,42 @@ fn reason(plan: Plan, view: View, problem: Problem) -> Text {
 
 fn targets_where(is_spoiled: fn(Target) -> Bool) -> Text {
   Target.all.filter(is_spoiled).map(target => target.name).join(" and ")
+}
+
+fn instruction(step: Suggestion) -> Text {
+  plan = step.before.classroom.plan
+  var moves = List<Text>()
+  for pupil, from in step.before.classroom.seating.seat_of {
+    to = step.after.classroom.seating.seat_of[pupil]
+    if to == from { continue }
+    name = plan.pupils[pupil].name
+    moves.push("{name} from seat {plan.seats[from].name} to {plan.seats[to].name}")
+  }
+
+  "Move {moves.join(", and ")}."
+}
+
+fn changes(before: Grades, after: Grades) -> Text {
+  var phrases = List<Text>()
+  if after.sees_teacher and not before.sees_teacher { phrases.push("now sees the teacher") }
+  if after.lessons != before.lessons {
+    phrases.push("lessons {grade_word(before.lessons)} to {grade_word(after.lessons)}")
+  }
+
+  if after.discussion != before.discussion {
+    phrases.push("discussion {grade_word(before.discussion)} to {grade_word(after.discussion)}")
+  }
+
+  phrases.join("; ")
+}
+
+fn who_fails(graded: Graded) -> Text {
+  var names = List<Text>()
+  for at, pupil in graded.classroom.plan.pupils {
+    if not graded.grades[at].both_pass() { names.push(pupil.name) }
+  }
+
+  if names.is_empty() { "Every pupil passes." } else { "Still failing: {names.join(", ")}." }
 }
 
 fn seat_label(plan: Plan, seat: Size, occupant: Who) -> Text {
