@@ -13,10 +13,18 @@ pub data Spot { x: Int, y: Int }
 pub data Panel { start: Spot, end: Spot, bottom: Int, top: Int }
 
 // All the lines from an eye through a panel. The rays lead from the eye to the panel's corners.
-pub data Beam { eye: Vector, rays: [Vector; 4] }
+// `sides` are its left and right, which are kept because they rule out most blocks.
+pub type Beam { eye: Vector, rays: [Vector; 4], sides: [Bound; 2] }
+
+// No corner of a panel is less than `least` along `axis` from the eye.
+data Bound { axis: Vector, least: Int }
 
 // A panel cuts its beam in two: what's in front can hide it, and what's behind is its background.
 pub type Stretch = in_front | behind
+
+const rightward = Vector { x: 1, y: 0, z: 0 }
+const backward = Vector { x: 0, y: 1, z: 0 }
+const up = Vector { x: 0, y: 0, z: 1 }
 
 pub fn Spot.at_height(self, z: Int) -> Vector { Vector { x: @x, y: @y, z } }
 
@@ -58,52 +66,52 @@ fn Vector.cross(self, other: Vector) -> Vector {
 }
 
 pub fn Beam.new(eye: Vector, panel: Panel) -> Beam {
-  Beam {
-    eye,
-    rays: [
-      panel.start.at_height(panel.bottom).minus(eye),
-      panel.end.at_height(panel.bottom).minus(eye),
-      panel.start.at_height(panel.top).minus(eye),
-      panel.end.at_height(panel.top).minus(eye),
-    ],
-  }
+  rays = [
+    panel.start.at_height(panel.bottom).minus(eye),
+    panel.end.at_height(panel.bottom).minus(eye),
+    panel.start.at_height(panel.top).minus(eye),
+    panel.end.at_height(panel.top).minus(eye),
+  ]
+  (left, right) = if rays[0].cross(rays[1]).z > 0 { (rays[0], rays[1]) } else { (rays[1], rays[0]) }
+  Beam { eye, rays, sides: [Bound(rays, up.cross(left)), Bound(rays, right.cross(up))] }
+}
+
+fn Bound.new(rays: [Vector; 4], axis: Vector) -> Bound {
+  lower_corners = min(axis.dot(rays[0]), axis.dot(rays[1]))
+  upper_corners = min(axis.dot(rays[2]), axis.dot(rays[3]))
+  Bound { axis, least: min(lower_corners, upper_corners) }
 }
 
 // Whether this stretch of the beam passes through the block. Only touching it doesn't count.
-//
+pub inline fn Beam.meets(self, stretch: Stretch, block: Block) -> Bool {
+  not @is_past(stretch, block, @sides[0])
+    and not @is_past(stretch, block, @sides[1])
+    and not @is_apart_from(stretch, block)
+}
+
 // Two convex shapes are apart exactly if a plane fits between them, and then there is such a plane
 // that's parallel to two of their edges (the separating axis theorem).
-pub fn Beam.meets(self, stretch: Stretch, block: Block) -> Bool {
-  edges = [
-    Vector { x: 0, y: 0, z: 1 },
-    @rays[0],
-    @rays[1],
-    Vector { x: 1, y: 0, z: 0 },
-    Vector { x: 0, y: 1, z: 0 },
-    @rays[1].minus(@rays[0]),
-    @rays[2],
-    @rays[3],
-  ]
+fn Beam.is_apart_from(self, stretch: Stretch, block: Block) -> Bool {
+  across = @rays[1].minus(@rays[0])
+  edges = [across, @rays[0], up, rightward, backward, @rays[1], @rays[2], @rays[3]]
   for first in 0..edges.size {
-    for second in first + 1..edges.size {
-      if @is_past(stretch, block, edges[first].cross(edges[second])) { return false }
-      if @is_past(stretch, block, edges[second].cross(edges[first])) { return false }
+    for second in 0..edges.size {
+      if @is_past(stretch, block, Bound(@rays, edges[first].cross(edges[second]))) { return true }
     }
   }
 
-  true
+  false
 }
 
-// Whether, measured along `axis`, the stretch begins only where the block has ended.
-fn Beam.is_past(self, stretch: Stretch, block: Block, axis: Vector) -> Bool {
-  if axis.x == 0 and axis.y == 0 and axis.z == 0 { return false }
-  block_end = axis.dot(block.farthest_corner(axis).minus(@eye))
-  panel_start =
-    min(min(axis.dot(@rays[0]), axis.dot(@rays[1])), min(axis.dot(@rays[2]), axis.dot(@rays[3])))
-  match stretch {
-    :in_front => block_end <= panel_start and block_end <= 0
-    :behind => block_end <= panel_start and panel_start >= 0
+// Whether, along the bound's axis, the stretch begins only where the block has ended.
+inline fn Beam.is_past(self, stretch: Stretch, block: Block, bound: Bound) -> Bool {
+  block_end = bound.axis.dot(block.farthest_corner(bound.axis).minus(@eye))
+  is_rest_past = match stretch {
+    :in_front => block_end <= 0
+    :behind => bound.least >= 0
   }
+
+  block_end <= bound.least and is_rest_past and bound.axis != Vector { x: 0, y: 0, z: 0 }
 }
 
 fn Block.farthest_corner(self, axis: Vector) -> Vector {

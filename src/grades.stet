@@ -2,7 +2,7 @@
 import ./classroom { Classroom }
 import ./plan { Percent }
 import ./scene { Person, Scene }
-import ./views
+import ./views { sees }
 
 pub table Grade | passes: Bool {
   poor          | false
@@ -41,19 +41,17 @@ fn for_lessons(scene: Scene, pupil: Person) -> Grade {
 
 fn for_discussion(scene: Scene, pupil: Person) -> Grade {
   classmates = scene.classmates_of(pupil)
-  seen = classmates.count(classmate => sees(scene, pupil, classmate))
-  if seen < classmates_needed(classmates.size, scene.plan.limits.classmates_percent) {
-    return :poor
+  needed = classmates_needed(classmates.size, scene.plan.limits.classmates_percent)
+  var unseen = 0
+  for classmate in classmates {
+    if not sees(scene, pupil, classmate) { unseen += 1 }
+    if classmates.size - unseen < needed { return :poor }
   }
 
-  if seen < classmates.size or not sees(scene, scene.teacher, pupil) { return :fair }
+  if unseen > 0 or not sees(scene, scene.teacher, pupil) { return :fair }
   if classmates.all(classmate => sees(scene, classmate, pupil)) { :good } else { :fair }
 }
 
-pub fn classmates_needed(classmates: Size, percent: Percent) -> Int {
+fn classmates_needed(classmates: Size, percent: Percent) -> Int {
   (classmates * percent).ceil_div(100)
-}
-
-fn sees(scene: Scene, viewer: Person, signer: Person) -> Bool {
-  views.of_signer(scene, viewer, signer).is_clear()
 }

@@ -1,6 +1,7 @@
 // What one person can see of another, or of the board. Each direction is a view of its own.
 import ./geometry { Beam, Spot }
-import ./scene { Blocker, Person, Scene, Who, pane, reflection, wall_panel }
+import ./plan { Room, Window }
+import ./scene { Blocker, Person, Scene, Solid, Who, pane, reflection, wall_panel }
 
 pub type Target = face | hands | board
 
@@ -23,6 +24,9 @@ pub fn View.is_clear(self) -> Bool { @problems.is_empty() }
 pub fn of_signer(scene: Scene, viewer: Person, signer: Person) -> View {
   require viewer.spot != signer.spot
 
+  // A view that isn't clear always has a reason named, and a clear one has none.
+  claim result.is_clear() == sees(scene, viewer, signer)
+
   face = Beam(viewer.eye(), signer.face_toward(viewer.spot))
   hands = Beam(viewer.eye(), signer.hands_toward(viewer.spot))
   var view = View { problems: [] }
@@ -33,6 +37,18 @@ pub fn of_signer(scene: Scene, viewer: Person, signer: Person) -> View {
   view.note_limits(viewer, signer.spot, signer.spot)
   if faces_away(signer, viewer.spot) { view.problems.push(:faces_away) }
   view
+}
+
+// Whether the viewer can follow the signer. Unlike `of_signer`, this stops at the first problem.
+pub fn sees(scene: Scene, viewer: Person, signer: Person) -> Bool {
+  require viewer.spot != signer.spot
+
+  ends = [viewer.who, signer.who]
+  viewer.spot.distance_to(signer.spot) <= viewer.max_distance
+    and viewer.spot.turn_to(viewer.facing, signer.spot).abs() <= viewer.max_turn
+    and not faces_away(signer, viewer.spot)
+    and is_unspoiled(scene, Beam(viewer.eye(), signer.hands_toward(viewer.spot)), ends)
+    and is_unspoiled(scene, Beam(viewer.eye(), signer.face_toward(viewer.spot)), ends)
 }
 
 // The viewer's view of the whole board.
@@ -46,19 +62,29 @@ pub fn of_board(scene: Scene, viewer: Person) -> View {
   view
 }
 
+fn is_unspoiled(scene: Scene, beam: Beam, ends: [Who]) -> Bool {
+  not scene.solids.any(solid => hides(solid, beam, ends))
+    and not scene.plan.windows.any(window => glares(scene.plan.room, window, beam))
+}
+
 // The people at the `ends` of a view aren't in its way.
+inline fn hides(solid: Solid, beam: Beam, ends: [Who]) -> Bool {
+  not (solid.blocker is :person(who) and ends.has(who)) and beam.meets(:in_front, solid.block)
+}
+
+fn glares(room: Room, window: Window, beam: Beam) -> Bool {
+  window.bright and beam.meets(:behind, pane(room, window.on))
+}
+
 fn View.note_blockers(edit self, scene: Scene, target: Target, beam: Beam, ends: [Who]) {
   for solid in scene.solids {
-    if solid.blocker is :person(who) and ends.has(who) { continue }
-    if beam.meets(:in_front, solid.block) { @problems.push_unique(:hidden(target, solid.blocker)) }
+    if hides(solid, beam, ends) { @problems.push_unique(:hidden(target, solid.blocker)) }
   }
 }
 
 fn View.note_windows_behind(edit self, scene: Scene, target: Target, beam: Beam) {
   for at, window in scene.plan.windows {
-    if window.bright and beam.meets(:behind, pane(scene.plan.room, window.on)) {
-      @problems.push(:glare(target, at))
-    }
+    if glares(scene.plan.room, window, beam) { @problems.push(:glare(target, at)) }
   }
 }
 

@@ -156,3 +156,13 @@ test "only a shiny board reflects a window, and only toward some seats" {
   expect board(sample, asha) == [:glare(:board, 0)]
   expect board(sample, bikash) == []
 }
+
+test "the quick answer agrees with the full list of problems" (seed: u32) {
+  scene = Scene(Classroom(samples.scattered(seed)))
+  people = scene.pupils + [scene.teacher]
+  for viewer in people {
+    for signer in people.filter(other => other.who != viewer.who) {
+      expect sees(scene, viewer, signer) == of_signer(scene, viewer, signer).is_clear()
+    }
+  }
+}
