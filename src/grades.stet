@@ -16,13 +16,16 @@ pub fn Grades.both_pass(self) -> Bool { @lessons.passes and @discussion.passes }
 
 // Each pupil's grades, in the plan's order.
 pub fn of_class(classroom: Classroom) -> List<Grades> {
+  claim result.size == classroom.plan.pupils.size
+  claim every at, pupil in Scene(classroom).pupils { result[at] == of(Scene(classroom), pupil) }
+
   scene = Scene(classroom)
   scene.pupils.map(pupil => of(scene, pupil))
 }
 
 pub fn of(scene: Scene, pupil: Person) -> Grades {
   // A seat that can't see the teacher's signing never passes, however good its other views.
-  claim result.sees_teacher == views.of_signer(scene, pupil, scene.teacher).is_clear()
+  claim result.sees_teacher == sees(scene, pupil, scene.teacher)
   claim if result.lessons.passes or result.discussion.passes { result.sees_teacher }
   claim result.lessons.passes == (result.sees_teacher and views.of_board(scene, pupil).is_clear())
 

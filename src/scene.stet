@@ -6,13 +6,14 @@ import ./plan { Direction, Extent, Obstacle, Plan, Room, Seat, Turn, Wall, WallA
 // A newcomer is the imagined pupil for whom an empty seat is graded.
 pub type Who = teacher | pupil(Size) | newcomer
 
-pub data Person {
-  who: Who,
-  spot: Spot,
-  eye_height: Extent,
-  facing: Direction,
-  max_distance: Extent,
-  max_turn: Turn,
+// Only a Scene makes one, so every person is somewhere in a checked plan.
+pub type Person {
+  pub readonly who: Who,
+  pub readonly spot: Spot,
+  pub readonly eye_height: Extent,
+  pub readonly facing: Direction,
+  pub readonly max_distance: Extent,
+  pub readonly max_turn: Turn,
 }
 
 // Obstacles and pupils are numbered by their positions in the plan.

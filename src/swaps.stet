@@ -18,8 +18,19 @@ pub data Suggestion { swap: Swap, before: Graded, after: Graded }
 // Swaps to make in order, until no single swap would help. Each is judged in the room that the ones
 // before it leave, because two swaps that are safe apart may not be safe together.
 pub fn suggest(classroom: Classroom) -> List<Suggestion> {
+  // Each swap starts where the one before it ended.
+  claim if result.first() is some(first) { first.before.classroom == classroom }
+  claim every at in 1..result.size { result[at].before == result[at - 1].after }
+  claim every step in result { is_sound(step) }
+
   var suggestions = List<Suggestion>(), current = Graded(classroom)
   while best_swap(current) is some(suggestion) {
+    invariant if suggestions.last() is some(last) {
+      last.after == current
+    } else {
+      current.classroom == classroom
+    }
+
     current = suggestion.after
     suggestions.push(suggestion)
   }
@@ -27,15 +38,57 @@ pub fn suggest(classroom: Classroom) -> List<Suggestion> {
   suggestions
 }
 
+spec fn is_sound(step: Suggestion) -> Bool {
+  only_swaps(step.swap, step.before.classroom, step.after.classroom)
+    and keeps_every_pass(step.before.grades, step.after.grades)
+    and helps_somebody(step.before.grades, step.after.grades)
+}
+
+// The same pupils are in the same room, and only those in the two seats have moved. That each has
+// a seat of their own is true of every Classroom.
+spec fn only_swaps(swap: Swap, before: Classroom, after: Classroom) -> Bool {
+  (a, b) = (swap.first_seat, swap.second_seat)
+  after.plan == before.plan
+    and after.seating.seat_of.size == before.seating.seat_of.size
+    and every pupil, seat in before.seating.seat_of {
+      after.seating.seat_of[pupil] == if seat == a { b } else if seat == b { a } else { seat }
+    }
+}
+
+spec fn keeps_every_pass(before: [Grades], after: [Grades]) -> Bool {
+  after.size == before.size and every pupil, had in before {
+    (if had.lessons.passes { after[pupil].lessons.passes })
+      and (if had.discussion.passes { after[pupil].discussion.passes })
+      and (if had.sees_teacher { after[pupil].sees_teacher })
+  }
+}
+
+spec fn helps_somebody(before: [Grades], after: [Grades]) -> Bool {
+  after.size == before.size and any pupil, had in before {
+    (after[pupil].sees_teacher and not had.sees_teacher)
+      or Int(after[pupil].lessons) > Int(had.lessons)
+      or Int(after[pupil].discussion) > Int(had.discussion)
+  }
+}
+
 // Of equally helpful swaps, the one whose seats come first in the plan wins.
 fn best_swap(before: Graded) -> Suggestion? {
+  claim if result is some(step) { step.before == before and is_sound(step) }
+
   seat_count = before.classroom.plan.seats.size
   var best: Suggestion? = none, best_score = score(before.grades)
   for first_seat in 0..seat_count {
+    invariant if best is some(step) { step.before == before and is_sound(step) }
+    invariant best_score >= score(before.grades)
+
     for second_seat in first_seat + 1..seat_count {
+      invariant if best is some(step) { step.before == before and is_sound(step) }
+      invariant best_score >= score(before.grades)
+
       // Everyone is graded again, since a tall pupil who moves can block one who didn't.
       after = Graded(before.classroom.swapped(first_seat, second_seat))
       if score(after.grades) > best_score and harms_nobody(before.grades, after.grades) {
+        proof higher_score_helps(before.grades, after.grades)
         best_score = score(after.grades)
         best = Suggestion { swap: Swap { first_seat, second_seat }, before, after }
       }
@@ -55,6 +108,10 @@ fn score(class: [Grades]) -> (Int, Int, Int) {
 }
 
 fn harms_nobody(before: [Grades], after: [Grades]) -> Bool {
+  require after.size == before.size
+
+  claim result == keeps_every_pass(before, after)
+
   for pupil, had in before {
     if is_harmed(had, after[pupil]) { return false }
   }
@@ -67,4 +124,26 @@ fn is_harmed(before: Grades, after: Grades) -> Bool {
   (before.sees_teacher and not after.sees_teacher)
     or (before.lessons.passes and not after.lessons.passes)
     or (before.discussion.passes and not after.discussion.passes)
+}
+
+proof fn higher_score_helps(before: [Grades], after: [Grades]) {
+  require after.size == before.size
+
+  claim if score(after) > score(before) { helps_somebody(before, after) }
+
+  count_needs_a_gain(before, after, pupil => pupil.sees_teacher)
+  count_needs_a_gain(before, after, pupil => pupil.lessons.passes)
+  count_needs_a_gain(before, after, pupil => pupil.discussion.passes)
+  count_needs_a_gain(before, after, pupil => pupil.lessons is :good)
+  count_needs_a_gain(before, after, pupil => pupil.discussion is :good)
+}
+
+proof fn count_needs_a_gain(before: [Grades], after: [Grades], has: fn(Grades) -> Bool) {
+  require after.size == before.size
+
+  claim after.count(has) <= before.count(has)
+    or any pupil, had in before { has(after[pupil]) and not has(had) }
+
+  last = before.size - 1
+  if last >= 0 { count_needs_a_gain(before[..last], after[..last], has) }
 }

@@ -25,15 +25,17 @@ pub fn of_signer(scene: Scene, viewer: Person, signer: Person) -> View {
   require viewer.spot != signer.spot
 
   // A view that isn't clear always has a reason named, and a clear one has none.
-  claim result.is_clear() == sees(scene, viewer, signer)
+  claim if sees(scene, viewer, signer) returns can_see { result.is_clear() == can_see }
 
   face = Beam(viewer.eye(), signer.face_toward(viewer.spot))
   hands = Beam(viewer.eye(), signer.hands_toward(viewer.spot))
+  ends = [viewer.who, signer.who]
   var view = View { problems: [] }
-  view.note_blockers(scene, :face, face, [viewer.who, signer.who])
-  view.note_blockers(scene, :hands, hands, [viewer.who, signer.who])
+  view.note_blockers(scene, :face, face, ends)
+  view.note_blockers(scene, :hands, hands, ends)
   view.note_windows_behind(scene, :face, face)
   view.note_windows_behind(scene, :hands, hands)
+  prove view.is_clear() == (is_unspoiled(scene, face, ends) and is_unspoiled(scene, hands, ends))
   view.note_limits(viewer, signer.spot, signer.spot)
   if faces_away(signer, viewer.spot) { view.problems.push(:faces_away) }
   view
@@ -44,8 +46,7 @@ pub fn sees(scene: Scene, viewer: Person, signer: Person) -> Bool {
   require viewer.spot != signer.spot
 
   ends = [viewer.who, signer.who]
-  viewer.spot.distance_to(signer.spot) <= viewer.max_distance
-    and viewer.spot.turn_to(viewer.facing, signer.spot).abs() <= viewer.max_turn
+  is_within_limits(viewer, signer.spot)
     and not faces_away(signer, viewer.spot)
     and is_unspoiled(scene, Beam(viewer.eye(), signer.hands_toward(viewer.spot)), ends)
     and is_unspoiled(scene, Beam(viewer.eye(), signer.face_toward(viewer.spot)), ends)
@@ -77,12 +78,19 @@ fn glares(room: Room, window: Window, beam: Beam) -> Bool {
 }
 
 fn View.note_blockers(edit self, scene: Scene, target: Target, beam: Beam, ends: [Who]) {
+  claim @is_clear()
+    == ((old self).is_clear() and not scene.solids.any(solid => hides(solid, beam, ends)))
+
   for solid in scene.solids {
     if hides(solid, beam, ends) { @problems.push_unique(:hidden(target, solid.blocker)) }
   }
 }
 
 fn View.note_windows_behind(edit self, scene: Scene, target: Target, beam: Beam) {
+  spec is_dazzled = scene.plan.windows.any(window => glares(scene.plan.room, window, beam))
+
+  claim @is_clear() == ((old self).is_clear() and not is_dazzled)
+
   for at, window in scene.plan.windows {
     if glares(scene.plan.room, window, beam) { @problems.push(:glare(target, at)) }
   }
@@ -97,8 +105,17 @@ fn View.note_reflected_windows(edit self, scene: Scene, beam: Beam) {
   }
 }
 
+fn is_within_limits(viewer: Person, spot: Spot) -> Bool {
+  viewer.spot.distance_to(spot) <= viewer.max_distance
+    and viewer.spot.turn_to(viewer.facing, spot).abs() <= viewer.max_turn
+}
+
 // The viewer has to be able to look at everything from `start` to `end`.
 fn View.note_limits(edit self, viewer: Person, start: Spot, end: Spot) {
+  claim if start == end {
+    @is_clear() == ((old self).is_clear() and is_within_limits(viewer, start))
+  }
+
   distance = max(viewer.spot.distance_to(start), viewer.spot.distance_to(end))
   if distance > viewer.max_distance { @problems.push(:too_far(distance, viewer.max_distance)) }
 
