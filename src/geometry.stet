@@ -1,6 +1,8 @@
 // Exact geometry in whole centimetres. A view is tested as a solid shape and not as a few sample
 // lines, so even a thin pole can't slip through unnoticed.
 
+part proofs/geometry
+
 pub data Vector { x: Int, y: Int, z: Int }
 
 // A box whose sides are parallel to the walls. `low` and `high` are opposite corners.
@@ -15,6 +17,7 @@ pub data Panel { start: Spot, end: Spot, bottom: Int, top: Int }
 // All the lines from an eye through a panel. The rays lead from the eye to the panel's corners.
 // `sides` are its left and right, which are kept because they rule out most blocks.
 pub type Beam { eye: Vector, rays: [Vector; 4], sides: [Bound; 2] }
+  claim @sides[0].holds_for(@rays) and @sides[1].holds_for(@rays)
 
 // No corner of a panel is less than `least` along `axis` from the eye.
 data Bound { axis: Vector, least: Int }
@@ -77,13 +80,48 @@ pub fn Beam.new(eye: Vector, panel: Panel) -> Beam {
 }
 
 fn Bound.new(rays: [Vector; 4], axis: Vector) -> Bound {
+  claim result.holds_for(rays)
+
   lower_corners = min(axis.dot(rays[0]), axis.dot(rays[1]))
   upper_corners = min(axis.dot(rays[2]), axis.dot(rays[3]))
   Bound { axis, least: min(lower_corners, upper_corners) }
 }
 
+// The point that's reached from the eye by going a / whole along a beam's first ray, b / whole
+// along its second, and so on. If the four shares add up to the whole, it's on the panel.
+spec data Point { a: Int, b: Int, c: Int, d: Int, whole: Int }
+
+spec fn Point.is_in(self, stretch: Stretch) -> Bool {
+  shares = @a + @b + @c + @d
+  @a >= 0
+    and @b >= 0
+    and @c >= 0
+    and @d >= 0
+    and @whole > 0
+    and if stretch is :in_front { shares <= @whole } else { shares >= @whole }
+}
+
+spec fn Point.mix(self, a: Int, b: Int, c: Int, d: Int) -> Int { @a * a + @b * b + @c * c + @d * d }
+
+spec fn Point.is_inside(self, beam: Beam, block: Block) -> Bool {
+  (eye, rays) = (beam.eye, beam.rays)
+  x = @mix(rays[0].x, rays[1].x, rays[2].x, rays[3].x)
+  y = @mix(rays[0].y, rays[1].y, rays[2].y, rays[3].y)
+  z = @mix(rays[0].z, rays[1].z, rays[2].z, rays[3].z)
+  (block.low.x - eye.x) * @whole < x < (block.high.x - eye.x) * @whole
+    and (block.low.y - eye.y) * @whole < y < (block.high.y - eye.y) * @whole
+    and (block.low.z - eye.z) * @whole < z < (block.high.z - eye.z) * @whole
+}
+
+// No point of this stretch of the beam is inside the block.
+pub spec fn Beam.misses(self, stretch: Stretch, block: Block) -> Bool {
+  every point: Point { not (point.is_in(stretch) and point.is_inside(self, block)) }
+}
+
 // Whether this stretch of the beam passes through the block. Only touching it doesn't count.
 pub inline fn Beam.meets(self, stretch: Stretch, block: Block) -> Bool {
+  claim result or @misses(stretch, block)
+
   not @is_past(stretch, block, @sides[0])
     and not @is_past(stretch, block, @sides[1])
     and not @is_apart_from(stretch, block)
@@ -92,6 +130,8 @@ pub inline fn Beam.meets(self, stretch: Stretch, block: Block) -> Bool {
 // Two convex shapes are apart exactly if a plane fits between them, and then there is such a plane
 // that's parallel to two of their edges (the separating axis theorem).
 fn Beam.is_apart_from(self, stretch: Stretch, block: Block) -> Bool {
+  claim if result { @misses(stretch, block) }
+
   across = @rays[1].minus(@rays[0])
   edges = [across, @rays[0], up, rightward, backward, @rays[1], @rays[2], @rays[3]]
   for first in 0..edges.size {
@@ -105,6 +145,10 @@ fn Beam.is_apart_from(self, stretch: Stretch, block: Block) -> Bool {
 
 // Whether, along the bound's axis, the stretch begins only where the block has ended.
 inline fn Beam.is_past(self, stretch: Stretch, block: Block, bound: Bound) -> Bool {
+  proved require bound.holds_for(@rays)
+
+  claim if result { @misses(stretch, block) } by { bound_separates(self, stretch, block, bound) }
+
   block_end = bound.axis.dot(block.farthest_corner(bound.axis).minus(@eye))
   is_rest_past = match stretch {
     :in_front => block_end <= 0

@@ -45,11 +45,43 @@ pub fn of_signer(scene: Scene, viewer: Person, signer: Person) -> View {
 pub fn sees(scene: Scene, viewer: Person, signer: Person) -> Bool {
   require viewer.spot != signer.spot
 
+  spec face = Beam(viewer.eye(), signer.face_toward(viewer.spot))
+  spec hands = Beam(viewer.eye(), signer.hands_toward(viewer.spot))
+  spec x_apart = signer.spot.x - viewer.spot.x
+  spec y_apart = signer.spot.y - viewer.spot.y
+
+  claim if result {
+    is_open(scene, face, viewer, signer) and is_open(scene, hands, viewer, signer)
+  }
+
+  claim if result {
+    x_apart * x_apart + y_apart * y_apart <= viewer.max_distance * viewer.max_distance
+  }
+
+  claim if result {
+    viewer.spot.turn_to(viewer.facing, signer.spot).abs() <= viewer.max_turn
+  }
+
   ends = [viewer.who, signer.who]
   is_within_limits(viewer, signer.spot)
     and not faces_away(signer, viewer.spot)
     and is_unspoiled(scene, Beam(viewer.eye(), signer.hands_toward(viewer.spot)), ends)
     and is_unspoiled(scene, Beam(viewer.eye(), signer.face_toward(viewer.spot)), ends)
+}
+
+// Nothing and nobody else is in front of the signer, and no bright window is behind them.
+spec fn is_open(scene: Scene, beam: Beam, viewer: Person, signer: Person) -> Bool {
+  nothing_in_front = every solid in scene.solids {
+    solid.blocker == :person(viewer.who)
+      or solid.blocker == :person(signer.who)
+      or beam.misses(:in_front, solid.block)
+  }
+
+  no_light_behind = every window in scene.plan.windows {
+    if window.bright { beam.misses(:behind, pane(scene.plan.room, window.on)) }
+  }
+
+  nothing_in_front and no_light_behind
 }
 
 // The viewer's view of the whole board.
