@@ -1,4 +1,4 @@
-import ./plan { Obstacle, Seat }
+import ./plan { Obstacle, Plan, Room, Seat, Teacher, WallArea }
 import ./samples
 
 test "each direction is reported on its own, from both seats" {
@@ -31,4 +31,41 @@ test "an empty seat is graded for someone as short as the shortest pupil" {
   expect empty.occupant == :newcomer and empty.classmates.size == 2
   expect empty.grades == Grades { sees_teacher: false, lessons: :poor, discussion: :poor }
   expect not empty.fails_a_pupil()
+}
+
+// The same room, drawn a quarter turn clockwise.
+fn turned(sample: Plan) -> Plan {
+  depth = sample.room.depth
+  var drawn = sample
+  drawn.room = Room { ..sample.room, width: depth, depth: sample.room.width }
+  drawn.teacher = Teacher { ..sample.teacher, x: depth - sample.teacher.y, y: sample.teacher.x }
+  drawn.board.on = turned_area(sample.board.on, depth)
+  for edit window in drawn.windows { window.on = turned_area(window.on, depth) }
+  drawn.seats = sample.seats.map(seat => {
+    Seat { ..seat, x: depth - seat.y, y: seat.x, facing: (seat.facing + 90) % 360 }
+  })
+
+  drawn.obstacles = sample.obstacles.map(thing => {
+    Obstacle { ..thing, x: depth - thing.y, y: thing.x, width: thing.depth, depth: thing.width }
+  })
+
+  drawn
+}
+
+fn turned_area(area: WallArea, depth: Int) -> WallArea {
+  match area.wall {
+    :front => WallArea { ..area, wall: :right }
+    :back => WallArea { ..area, wall: :left }
+    :right => WallArea { ..area, wall: :back, from: depth - area.to, to: depth - area.from }
+    :left => WallArea { ..area, wall: :front, from: depth - area.to, to: depth - area.from }
+  }
+}
+
+test "it doesn't matter which wall is called the front" (seed: u32) {
+  var sample = samples.scattered(seed)
+  expected = of(Classroom(sample))
+  for _ in 0..3 {
+    sample = turned(sample)
+    expect of(Classroom(sample)) == expected
+  }
 }
