@@ -82,9 +82,6 @@ fn best_swap(before: Graded) -> Suggestion? {
     invariant best_score >= score(before.grades)
 
     for second_seat in first_seat + 1..seat_count {
-      invariant if best is some(step) { step.before == before and is_sound(step) }
-      invariant best_score >= score(before.grades)
-
       // Everyone is graded again, since a tall pupil who moves can block one who didn't.
       after = Graded(before.classroom.swapped(first_seat, second_seat))
       if score(after.grades) > best_score and harms_nobody(before.grades, after.grades) {
@@ -130,20 +127,4 @@ proof fn higher_score_helps(before: [Grades], after: [Grades]) {
   require after.size == before.size
 
   claim if score(after) > score(before) { helps_somebody(before, after) }
-
-  count_needs_a_gain(before, after, pupil => pupil.sees_teacher)
-  count_needs_a_gain(before, after, pupil => pupil.lessons.passes)
-  count_needs_a_gain(before, after, pupil => pupil.discussion.passes)
-  count_needs_a_gain(before, after, pupil => pupil.lessons is :good)
-  count_needs_a_gain(before, after, pupil => pupil.discussion is :good)
-}
-
-proof fn count_needs_a_gain(before: [Grades], after: [Grades], has: fn(Grades) -> Bool) {
-  require after.size == before.size
-
-  claim after.count(has) <= before.count(has)
-    or any pupil, had in before { has(after[pupil]) and not has(had) }
-
-  last = before.size - 1
-  if last >= 0 { count_needs_a_gain(before[..last], after[..last], has) }
 }

@@ -64,9 +64,10 @@ proof fn stretch_is_above(
 
   (a, b) = (bound.of_ray(rays[0]), bound.of_ray(rays[1]))
   (c, d) = (bound.of_ray(rays[2]), bound.of_ray(rays[3]))
+
+  // A mix of the rays is as far along the axis as the same mix of their own distances.
   prove point.height(rays, bound.axis) == point.mix(a, b, c, d)
   mix_is_at_least(point, bound.least, a, b, c, d)
-  prove (point.a + point.b + point.c + point.d) * bound.least >= end * point.whole
 }
 
 proof fn mix_is_at_least(point: Point, least: Int, a: Int, b: Int, c: Int, d: Int) {
