@@ -12,3 +12,16 @@
 4. After a suggested swap, every pupil has exactly one seat, and nobody shares one.
 5. A suggested swap never makes a passing pupil fail, even one who didn't move.
 6. Every suggested swap helps somebody.
+
+## Other rules
+- A person blocks views as two boxes: a body 30 cm square up to the shoulders, and a head 16 cm square that ends 12 cm above the eyes. Shoulders are 18 cm below a pupil's eyes, and 22 cm below the teacher's.
+- A face is 16 cm wide, from 6 cm above the eyes to the chin, 12 cm below them. A pupil's hands use a space 40 cm wide, from the chin to 30 cm below the eyes. The teacher's is 60 cm wide, and ends 45 cm below them.
+- A signer is taken to turn toward each viewer, and needs their full width clear. One whose turning limit can't bring them at least side on isn't seen.
+- The teacher stays in one place, can turn any way, and has the class's distance limit.
+- Something that only touches the edge of a view doesn't spoil it, and a view exactly at a limit is within it.
+- Distance is along the floor, rounded up, and a turn is rounded to the nearest degree. Both limits apply to all of the board.
+- A bright window behind a signer glares even if something stands between them. One that's only beside the signer doesn't.
+- An obstacle's odd width or depth is rounded up. Only its centre has to be in the room.
+- A plan needs a pupil. Seats and the teacher have to be 15 cm from the walls, and 30 cm from each other in x or in y.
+- Names of seats, and of pupils, have to differ by more than case or surrounding spaces.
+- Of equally helpful swaps, the one whose seats come first in the plan is suggested.
