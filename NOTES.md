@@ -19,7 +19,7 @@
 - A signer is taken to turn toward each viewer, and needs their full width clear. One whose turning limit can't bring them at least side on isn't seen.
 - The teacher stays in one place, can turn any way, and has the class's distance limit.
 - Something that only touches the edge of a view doesn't spoil it, and a view exactly at a limit is within it.
-- Distance is along the floor, rounded up, and a turn is rounded to the nearest degree. Both limits apply to all of the board.
+- Distance is along the floor, rounded up, and a turn is rounded to the nearest degree. Both limits apply to all of the board. How slantwise it's seen doesn't count.
 - A bright window behind a signer glares even if something stands between them. One that's only beside the signer doesn't.
 - An obstacle's odd width or depth is rounded up. Only its centre has to be in the room.
 - A plan needs a pupil. Seats and the teacher have to be 15 cm from the walls, and 30 cm from each other in x or in y.

@@ -74,7 +74,7 @@ pub fn seats_cut_off_from_the_teacher(json: [u8]) -> List<Text> {
 ## What's proved
 These hold for every call that returns an answer.
 - A seat that can't see the teacher's signing passes for neither lessons nor discussion. A seat passes for lessons exactly if it sees the teacher and the board.
-- If a viewer is said to see a signer, no line from the viewer's eye to the face or hands goes through the shape of an obstacle or of a third person, or on into a bright window. The signer is within that viewer's own limits for distance and turning. Making those shapes from the plan, and measuring the turn, are only tested.
+- If a viewer is said to see a signer, no line from the viewer's eye to the face or hands goes through the shape of an obstacle or of a third person, or on into a bright window. The signer is within that viewer's own limits for distance and turning. Making those lines and shapes from the plan, and measuring the turn, are only tested.
 - A view of a signer has a problem listed exactly if the signer isn't seen.
 - Every pupil always has exactly one seat, and shares it with nobody. A suggested swap moves only those in its two seats.
 - If the swaps are made in order, none takes away anyone's pass or their sight of the teacher. Each raises somebody's grade, or lets somebody see the teacher.
