@@ -71,6 +71,26 @@ test "the teacher can be in the way of the board" {
   expect board(sample, bikash) == [:hidden(:board, :person(:teacher))]
 }
 
+test "a classmate's shoulder can hide the hands, though their head is out of the way" {
+  var sample = samples.two_pupils()
+  sample.pupils[1].eye_height = 125
+  sample.seats[1].y = 300
+  sample.seats[1].x = 227
+  expect signing(sample, asha, :teacher) == []
+
+  sample.seats[1].x = 226
+  expect signing(sample, asha, :teacher) == [:hidden(:hands, :person(bikash))]
+}
+
+test "the teacher's body hides two pupils from each other" {
+  var sample = samples.two_pupils()
+  sample.teacher.x = 300
+  sample.teacher.y = 400
+  (viewer, signer) = each((asha, bikash), (bikash, asha))
+  expect signing(sample, viewer, signer)
+    == [:hidden(:face, :person(:teacher)), :hidden(:hands, :person(:teacher))]
+}
+
 test "the viewer's own distance limit counts, and not the signer's" {
   var sample = samples.two_pupils()
   sample.pupils[0].max_distance = 200
