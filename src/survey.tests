@@ -1,4 +1,4 @@
-import ./plan { Obstacle, Plan, Room, Seat, Teacher, WallArea }
+import ./plan { Limits, Obstacle, Plan, Room, Seat, Teacher, WallArea }
 import ./samples
 
 test "each direction is reported on its own, from both seats" {
@@ -31,6 +31,25 @@ test "an empty seat is graded for someone as short as the shortest pupil" {
   expect empty.occupant == :newcomer and empty.classmates.size == 2
   expect empty.grades == Grades { sees_teacher: false, lessons: :poor, discussion: :poor }
   expect not empty.fails_a_pupil()
+}
+
+test "an empty seat is held to the class's limits, and not to any pupil's own" {
+  var sample = samples.two_pupils()
+  sample.seats.push(Seat { name: "C", x: 600, y: 400 })
+  for edit pupil in sample.pupils {
+    pupil.max_distance = 1000
+    pupil.max_turn = 180
+  }
+
+  (max_distance, max_turn, expected) = each(
+    (500, 53, View { problems: [] }),
+    (499, 53, View { problems: [:too_far(500, 499)] }),
+    (500, 52, View { problems: [:too_much_turn(53, 52)] }),
+  )
+  sample.limits = Limits { max_distance, max_turn, classmates_percent: 0 }
+  empty = of(Classroom(sample))[2]
+  expect empty.teacher.from_seat == expected
+  expect empty.grades.discussion.passes == expected.is_clear()
 }
 
 // The same room, drawn a quarter turn clockwise.

@@ -101,6 +101,26 @@ test "the viewer's own distance limit counts, and not the signer's" {
   expect signing(sample, bikash, asha) == []
 }
 
+test "the teacher has the class's distance limit, even if a pupil can see farther" {
+  var sample = samples.two_pupils()
+  sample.pupils[0].max_distance = 300
+  sample.limits.max_distance = 300
+  expect signing(sample, :teacher, asha) == []
+
+  sample.limits.max_distance = 299
+  expect signing(sample, :teacher, asha) == [:too_far(300, 299)]
+  expect signing(sample, asha, :teacher) == []
+}
+
+test "the teacher can turn right round, whatever the class's limit" {
+  var sample = samples.two_pupils()
+  sample.limits.max_turn = 0
+  sample.teacher.y = 550
+  sample.seats[0].facing = 180
+  expect signing(sample, :teacher, asha) == []
+  expect signing(sample, asha, :teacher) == []
+}
+
 test "a pupil's own turning limit replaces that of the class" {
   var sample = samples.two_pupils()
   sample.limits.max_turn = 89
@@ -175,6 +195,9 @@ test "only a shiny board reflects a window, and only toward some seats" {
   sample.board.shiny = true
   expect board(sample, asha) == [:glare(:board, 0)]
   expect board(sample, bikash) == []
+
+  sample.windows[0].bright = false
+  expect board(sample, asha) == []
 }
 
 test "the quick answer agrees with the full list of problems" (seed: u32) {
