@@ -1,6 +1,7 @@
 // These tests run the real main on a simulated machine.
 import json
 import server/scenarios { CommandResult, run_command, start_command, write_file }
+import ./plan { Seat, WallArea, Window }
 import ./samples
 
 const example: [u8] = embed "../examples/class-4.json"
@@ -51,6 +52,105 @@ test "a pupil who fails is given the reasons, and the exit code is 1" with scena
   with_tool(() => {
     expect run_on("check", sample) == CommandResult { exit_code: 1, stdout }
   })
+}
+
+test "both commands count a pupil who fails only for lessons, or only for discussion"
+    with scenarios {
+  var sample = samples.two_pupils()
+  (max_distance, max_turn, row) = each(
+    (400, 90, "A     Asha    FAIL     good        1/1   1/1"),
+    (700, 60, "A     Asha    good     FAIL        0/1   1/1"),
+  )
+  sample.pupils[0].max_distance = max_distance
+  sample.pupils[0].max_turn = max_turn
+  stdout = "No single swap would help without harming someone.\n\nStill failing: Asha.\n"
+  with_tool(() => {
+    checked = run_on("check", sample)
+    expect checked.exit_code == 1 and checked.stdout.lines()[1] == row
+    expect run_on("swaps", sample) == CommandResult { stdout }
+  })
+}
+
+test "an empty seat that fails isn't a failing pupil" with scenarios {
+  var sample = samples.two_pupils()
+  sample.seats.push(Seat { name: "C", x: 600, y: 500, facing: 180 })
+  with_tool(() => {
+    checked = run_on("check", sample)
+    expect checked.exit_code == 0
+    expect checked.stdout.lines()[3] == "C     empty   FAIL     FAIL        0/2   0/2"
+    expect checked.stdout.lines()[5] == "Pupils who pass: 2 of 2 for lessons, 2 for discussion."
+  })
+}
+
+test "the example's report names each obstruction" with scenarios {
+  stdout = """
+    Seat  Pupil   Lessons  Discussion  Sees  Seen by
+    A     Asha    FAIL     FAIL        4/5   4/5
+    B     Bikash  good     good        5/5   5/5
+    C     Dolma   good     fair        4/5   5/5
+    D     Kiran   FAIL     FAIL        4/5   5/5
+    E     empty   good     fair        5/6   5/6
+    F     Maya    FAIL     FAIL        4/5   5/5
+    G     Pasang  FAIL     FAIL        4/5   1/5
+
+    Pupils who pass: 2 of 6 for lessons, 2 for discussion.
+
+    Seat A (Asha)
+      can't see the teacher: hands hidden by the table
+      can't see the board: board hidden by the table
+      can't see Pasang: face and hands hidden by Kiran
+      isn't seen by the teacher: face and hands hidden by the table
+      isn't seen by Pasang: face and hands hidden by Kiran
+
+    Seat C (Dolma)
+      can't see Pasang: needs a turn of 94 degrees (limit 90)
+
+    Seat D (Kiran)
+      can't see the teacher: 422 cm away (limit 400)
+      can't see the board: 431 cm away (limit 400)
+      can't see Pasang: needs a turn of 141 degrees (limit 90)
+
+    Seat E (empty)
+      can't see Pasang: face and hands hidden by the pillar; needs a turn of 138 degrees (limit 90)
+      isn't seen by Pasang: face and hands hidden by the pillar
+
+    Seat F (Maya)
+      can't see the teacher: glare from the yard window behind the face and hands
+      can't see Pasang: needs a turn of 97 degrees (limit 90)
+
+    Seat G (Pasang)
+      can't see the teacher: face and hands hidden by the pillar; 567 cm away (limit 550)
+      can't see the board: board hidden by the pillar; board hidden by Maya; 561 cm away (limit 550)
+      can't see Asha: face and hands hidden by Kiran
+      isn't seen by the teacher: face and hands hidden by the pillar; 567 cm away (limit 550)
+      isn't seen by Asha: face and hands hidden by Kiran
+      isn't seen by Dolma: needs a turn of 94 degrees (limit 90)
+      isn't seen by Kiran: needs a turn of 141 degrees (limit 90)
+      isn't seen by Maya: needs a turn of 97 degrees (limit 90)
+
+    """
+  with_tool(() => {
+    expect run_on("check", Plan.from_json(example)) == CommandResult { exit_code: 1, stdout }
+  })
+}
+
+test "the teacher is named when in the way, and so is the right one of several windows" {
+  var sample = samples.two_pupils()
+  sample.teacher.x = 400
+  sample.board.shiny = true
+  on = WallArea { wall: :front, from: 350, to: 450, bottom: 100, top: 280 }
+  sample.windows = [
+    Window { name: "the side window", on: WallArea { ..on, wall: :left } },
+    Window { name: "the back window", on: WallArea { ..on, wall: :back } },
+    Window { name: "the high window", on: WallArea { ..on, bottom: 170 } },
+  ]
+  lines = check_seats(Classroom(sample)).output.lines()
+  expect lines.last_items(4).join("\n") == """
+    Seat B (Bikash)
+      can't see the teacher: glare from the high window behind the face
+      can't see the board: board hidden by the teacher; it reflects the back window
+      can't see Asha: glare from the side window behind the face
+    """
 }
 
 test "the example's swaps say who moves and who gains" with scenarios {

@@ -26,6 +26,12 @@ expect_text out "can't see the teacher: face and hands hidden by the pillar"
 expect_text out "can't see the teacher: glare from the yard window behind the face and hands"
 expect_text out "can't see the teacher: 422 cm away (limit 400)"
 
+if [ -c /dev/full ]; then
+  expect_exit 3 sh -c '"$PROGRAM" check "$1" > /dev/full' sh "$example"
+  expect_text err 'the output is incomplete'
+fi
+
+expect_exit 2 "$PROGRAM" check
 expect_exit 2 "$PROGRAM" check missing
 expect_text err 'no such file or folder'
 
