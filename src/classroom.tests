@@ -1,4 +1,4 @@
-import ./plan { Obstacle, Window }
+import ./plan { Obstacle, Seat, Window }
 import ./samples
 
 // The message for the sample plan, once it's changed.
@@ -49,4 +49,34 @@ test "two people can't be in one place" {
   expect refusal(p => p.seats[1].x = 229) == "seat A and seat B are too close for two people to fit"
   expect refusal(p => p.teacher.y = 400)
     == "the teacher and seat A are too close for two people to fit"
+}
+
+test "a seat has to be 15 cm from every wall" {
+  (x, y) = (each(14, 15, 785, 786), each(14, 15, 585, 586))
+  expected = if x is 15 | 785 and y is 15 | 585 {
+    "accepted"
+  } else {
+    "seat C doesn't fit in the room"
+  }
+
+  expect refusal(p => p.seats.push(Seat { name: "C", x, y })) == expected
+}
+
+test "eyes are below the ceiling, and an obstacle's centre isn't past the back wall" {
+  expect refusal(p => p.teacher.eye_height = 299) == "accepted"
+  expect refusal(p => p.teacher.eye_height = 300) == "the teacher doesn't fit in the room"
+  expect refusal(p => p.pupils[1].eye_height = 299) == "accepted"
+  expect refusal(p => p.pupils[1].eye_height = 300) == "Bikash doesn't fit in the room"
+
+  pillar = Obstacle { name: "P", x: 700, y: 600, width: 30, depth: 30 }
+  expect refusal(p => p.obstacles.push(pillar)) == "accepted"
+  expect refusal(p => p.obstacles.push(Obstacle { ..pillar, y: 601 }))
+    == "P doesn't fit in the room"
+}
+
+test "a seat has to be 30 cm from any other, on every side" {
+  (x, y) = (each(-30, -29, 29, 30), each(-30, -29, 29, 30))
+  too_close = "seat A and seat C are too close for two people to fit"
+  expect refusal(p => p.seats.push(Seat { name: "C", x: 200 + x, y: 400 + y }))
+    == if x.abs() == 30 or y.abs() == 30 { "accepted" } else { too_close }
 }
