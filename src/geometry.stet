@@ -46,6 +46,11 @@ pub fn Spot.turn_to(self, facing: Int, other: Spot) -> Int {
   (bearing - facing + 180).floor_mod(360) - 180
 }
 
+// Whether, seen from here, `first` is to the left of `second`.
+pub fn Spot.has_on_left(self, first: Spot, second: Spot) -> Bool {
+  (first.x - @x) * (second.y - @y) > (first.y - @y) * (second.x - @x)
+}
+
 pub fn Block.mirrored_at_x(self, x: Int) -> Block {
   Block { low: Vector { ..@low, x: 2 * x - @high.x }, high: Vector { ..@high, x: 2 * x - @low.x } }
 }

@@ -156,10 +156,12 @@ fn View.note_limits(edit self, viewer: Person, start: Spot, end: Spot) {
 }
 
 fn widest_turn(viewer: Person, start: Spot, end: Spot) -> Int {
-  to_start = viewer.spot.turn_to(viewer.facing, start)
-  to_end = viewer.spot.turn_to(viewer.facing, end)
-  crosses_straight_behind = (to_start - to_end).abs() > 180
-  if crosses_straight_behind { 180 } else { max(to_start.abs(), to_end.abs()) }
+  // Turns are rounded, so two that are 180 degrees apart can't say which end is on the left.
+  (left, right) = if viewer.spot.has_on_left(start, end) { (start, end) } else { (end, start) }
+  to_left = viewer.spot.turn_to(viewer.facing, left)
+  to_right = viewer.spot.turn_to(viewer.facing, right)
+  crosses_straight_behind = to_left > to_right
+  if crosses_straight_behind { 180 } else { max(to_left.abs(), to_right.abs()) }
 }
 
 // Whether the signer's back is to the viewer, even once they've turned as far as they can.

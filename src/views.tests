@@ -1,5 +1,5 @@
 import ./classroom { Classroom }
-import ./plan { Obstacle, Plan, Wall, WallArea, Window }
+import ./plan { Obstacle, Plan, Seat, Wall, WallArea, Window }
 import ./samples
 
 const asha = Who.pupil(0)
@@ -141,6 +141,18 @@ test "a board that's straight behind needs a half turn, though its ends need les
   sample.limits.max_turn = 170
   sample.seats[1].facing = 180
   expect board(sample, bikash) == [:too_much_turn(180, 170)]
+}
+
+test "a long board that's close behind needs a half turn, though its ends are to either side" {
+  var sample = samples.two_pupils()
+  sample.room.width = 4000
+  sample.limits.max_distance = 3000
+  sample.board.on = WallArea { ..sample.board.on, from: 0, to: 4000 }
+  sample.seats[0] = Seat { name: "A", x: 2000, y: 15, facing: 0 }
+  expect board(sample, asha) == []
+
+  sample.seats[0].facing = each(100, 179, 180, 260)
+  expect board(sample, asha) == [:too_much_turn(180, 90)]
 }
 
 test "a signer in front has to be able to turn side on" {
