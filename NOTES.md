@@ -16,7 +16,7 @@
 ## Other rules
 - A person blocks views as two boxes: a body 30 cm square up to the shoulders, and a head 16 cm square that ends 12 cm above the eyes. Shoulders are 18 cm below a pupil's eyes, and 22 cm below the teacher's.
 - A face is 16 cm wide, from 6 cm above the eyes to the chin, 12 cm below them. A pupil's hands use a space 40 cm wide, from the chin to 30 cm below the eyes. The teacher's is 60 cm wide, and ends 45 cm below them.
-- A signer is taken to turn toward each viewer, and needs their full width clear. One whose turning limit can't bring them at least side on isn't seen.
+- A signer is taken to turn toward each viewer, and needs their full width clear, with its edges placed to the nearest centimetre. One whose turning limit can't bring them at least side on isn't seen.
 - The teacher stays in one place, can turn any way, and has the class's distance limit.
 - Something that only touches the edge of a view doesn't spoil it, and a view exactly at a limit is within it.
 - Distance is along the floor, rounded up, and a turn is rounded to the nearest degree. Both limits apply to all of the board. How slantwise it's seen doesn't count.

@@ -1,4 +1,5 @@
 import random
+import ./model
 
 fn block(x: (Int, Int), y: (Int, Int), z: (Int, Int)) -> Block {
   Block { low: Vector { x: x.0, y: y.0, z: z.0 }, high: Vector { x: x.1, y: y.1, z: z.1 } }
@@ -45,40 +46,6 @@ test "a turn takes the short way round" {
   expect here.turn_to(10, Spot { x: -5, y: -5 }) == -55
 }
 
-// The model knows nothing of planes. A point of the beam is eye + s * corner + u * across + v * up,
-// with 0 < u, v < s, so meeting a block is a system of inequalities in s, u and v.
-fn model_meets(eye: Vector, panel: Panel, stretch: Stretch, solid: Block) -> Bool {
-  var rows: List<[Int; 4]> = [[0, 1, 0, 0], [0, 0, 1, 0], [1, -1, 0, 0], [1, 0, -1, 0]]
-  rows.push(if stretch is :in_front { [-1, 0, 0, 1] } else { [1, 0, 0, -1] })
-  for (from, s, u, v, low, high) in [
-    (eye.x, panel.start.x - eye.x, panel.end.x - panel.start.x, 0, solid.low.x, solid.high.x),
-    (eye.y, panel.start.y - eye.y, panel.end.y - panel.start.y, 0, solid.low.y, solid.high.y),
-    (eye.z, panel.bottom - eye.z, 0, panel.top - panel.bottom, solid.low.z, solid.high.z),
-  ] {
-    rows.push([s, u, v, from - low])
-    rows.push([-s, -u, -v, high - from])
-  }
-
-  eliminate(eliminate(eliminate(rows, 2), 1), 0).all(row => row[3] > 0)
-}
-
-// One step of Fourier-Motzkin elimination. A row [a, b, c, d] says that as + bu + cv + d > 0.
-fn eliminate(rows: [[Int; 4]], unknown: Int) -> List<[Int; 4]> {
-  var rest = rows.filter(row => row[unknown] == 0)
-  for lower in rows.filter(row => row[unknown] > 0) {
-    for upper in rows.filter(row => row[unknown] < 0) {
-      var sum = [0; 4]
-      for i in 0..4 {
-        sum[i] = upper[i] * lower[unknown] - lower[i] * upper[unknown]
-      }
-
-      rest.push(sum)
-    }
-  }
-
-  rest
-}
-
 test "a beam meets a block exactly when the model says so" (seed: u32, stretch: Stretch) {
   // The grid is small, so that shapes often just touch.
   var rng = random.new(seed)
@@ -89,6 +56,6 @@ test "a beam meets a block exactly when the model says so" (seed: u32, stretch: 
     end = Spot { x: n[5], y: n[6] }
     panel = Panel { start, end, bottom: n[7], top: n[7] + n[8] + 1 }
     solid = block((n[9], n[9] + n[10] + 1), (n[11], n[11] + n[12] + 1), (n[13], n[13] + n[14] + 1))
-    expect Beam(eye, panel).meets(stretch, solid) == model_meets(eye, panel, stretch, solid)
+    expect Beam(eye, panel).meets(stretch, solid) == model.meets(eye, panel, stretch, solid)
   }
 }

@@ -60,3 +60,57 @@ pub fn scattered(seed: u32) -> Plan {
 
   sample
 }
+
+// A small, crowded room that nobody would choose. Anything may be anywhere, at any height, and face
+// any way.
+pub fn jumbled(seed: u32) -> Plan {
+  var rng = random.new(seed)
+  (columns, rows) = (3 + rng.below(8), 3 + rng.below(8))
+  room = Room { width: columns * 40, depth: rows * 40, height: 160 + rng.below(100) }
+  var spots = List.filled_by(columns * rows, cell => {
+    (cell % columns * 40 + 15 + rng.below(11), cell / columns * 40 + 15 + rng.below(11))
+  })
+
+  rng.shuffle(edit spots)
+
+  var sample = Plan {
+    room,
+    limits: Limits { max_distance: 100 + rng.below(400), max_turn: rng.below(181) },
+    teacher: Teacher { x: spots[0].0, y: spots[0].1, eye_height: 1 + rng.below(159) },
+    board: Board { on: any_area(edit rng, room), shiny: rng.below(2) == 0 },
+    seats: [],
+    pupils: [],
+  }
+
+  for at, (x, y) in spots[1..2 + rng.below(5)] {
+    sample.seats.push(Seat { name: "{at}", x, y, facing: rng.below(361) })
+    if at > 0 and rng.below(4) == 0 { continue }
+    var pupil = Pupil { name: "pupil {at}", seat: "{at}", eye_height: 1 + rng.below(159) }
+    if rng.below(2) == 0 { pupil.max_distance = 100 + rng.below(400) }
+    if rng.below(2) == 0 { pupil.max_turn = rng.below(181) }
+    sample.pupils.push(pupil)
+  }
+
+  rng.shuffle(edit sample.pupils)
+  for at in 0..rng.below(4) {
+    (x, y) = (rng.below(room.width + 1), rng.below(room.depth + 1))
+    (width, depth) = (1 + rng.below(60), 1 + rng.below(60))
+    var obstacle = Obstacle { name: "obstacle {at}", x, y, width, depth }
+    if rng.below(2) == 0 { obstacle.bottom = rng.below(100) }
+    if rng.below(2) == 0 { obstacle.top = obstacle.bottom + 1 + rng.below(60) }
+    sample.obstacles.push(obstacle)
+  }
+
+  for at in 0..rng.below(4) {
+    on = any_area(edit rng, room)
+    sample.windows.push(Window { name: "window {at}", on, bright: rng.below(4) > 0 })
+  }
+
+  sample
+}
+
+fn any_area(edit rng: random.Rng, room: Room) -> WallArea {
+  wall = Wall.all[rng.below(4)]
+  (to, top) = (1 + rng.below(room.length_of(wall)), 1 + rng.below(room.height))
+  WallArea { wall, from: rng.below(to), to, bottom: rng.below(top), top }
+}

@@ -58,7 +58,9 @@ pub fn Scene.new(classroom: Classroom) -> Scene {
 
   people = [teacher.head(), teacher.body()]
   solids = obstacles + people + pupils.map(p => p.head()) + pupils.map(p => p.body())
-  Scene { plan, teacher, pupils, solids }
+
+  // Someone whose shoulders aren't above the floor has no body to block a view.
+  Scene { plan, teacher, pupils, solids: solids.filter(s => s.block.low.z < s.block.high.z) }
 }
 
 fn seated_pupil(classroom: Classroom, at: Size) -> Person {

@@ -1,5 +1,7 @@
+import ./model
 import ./plan { Limits, Obstacle, Plan, Room, Seat, Teacher, WallArea }
 import ./samples
+import ./views { Problem }
 
 test "each direction is reported on its own, from both seats" {
   var sample = samples.two_pupils()
@@ -87,4 +89,42 @@ test "it doesn't matter which wall is called the front" (seed: u32) {
     sample = turned(sample)
     expect of(Classroom(sample)) == expected
   }
+}
+
+fn expect_problems(view: View, expected: Set<Problem>) {
+  expect Set.of(view.problems) == expected
+  expect view.problems.size == expected.size
+}
+
+fn expect_model_views(sample: Plan) {
+  seats = of(Classroom(sample))
+  expect seats.size == sample.seats.size
+  for at, seat in seats {
+    occupant = model.occupant(sample, sample.seats[at])
+    expect seat.seat == at and seat.occupant == occupant.who
+    expect_problems(seat.board, model.board_problems(sample, occupant))
+
+    others = model.people(sample).filter(other => other.who != occupant.who)
+    lines = seat.classmates + [seat.teacher]
+    expect lines.size == others.size
+    for other in others {
+      line = lines.first_where(line => line.other == other.who) else panic("no sightline")
+      expect_problems(line.from_seat, model.signer_problems(sample, occupant, other))
+      expect_problems(line.to_seat, model.signer_problems(sample, other, occupant))
+    }
+  }
+}
+
+test "in a likely room, each view has just the problems that the model finds" (seed: u32) {
+  set_time_limit(120s)
+  expect_model_views(samples.scattered(seed))
+}
+
+test "in an odd room, each view has just the problems that the model finds" (seed: u32) {
+  set_time_limit(120s)
+  expect_model_views(samples.jumbled(seed))
+}
+
+test "the room in which a body of no height once hid a view" {
+  expect_model_views(samples.jumbled(101))
 }

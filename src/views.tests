@@ -1,5 +1,5 @@
 import ./classroom { Classroom }
-import ./plan { Obstacle, Plan, Seat, Wall, WallArea, Window }
+import ./plan { Obstacle, Plan, Seat, Teacher, Wall, WallArea, Window }
 import ./samples
 
 const asha = Who.pupil(0)
@@ -89,6 +89,14 @@ test "the teacher's body hides two pupils from each other" {
   (viewer, signer) = each((asha, bikash), (bikash, asha))
   expect signing(sample, viewer, signer)
     == [:hidden(:face, :person(:teacher)), :hidden(:hands, :person(:teacher))]
+}
+
+test "someone too short to have a body blocks views only with their head" {
+  var sample = samples.two_pupils()
+  sample.teacher = Teacher { x: 300, y: 415, eye_height: each(21, 22) }
+  sample.seats[1].x = 780
+  for edit pupil in sample.pupils { pupil.eye_height = 3 }
+  expect signing(sample, asha, bikash) == []
 }
 
 test "the viewer's own distance limit counts, and not the signer's" {
