@@ -3,6 +3,8 @@ import ./classroom { Classroom, body_width }
 import ./geometry { Block, Panel, Spot, Vector }
 import ./plan { Direction, Extent, Obstacle, Plan, Room, Seat, Turn, Wall, WallArea }
 
+part scene_rules
+
 // A newcomer is the imagined pupil for whom an empty seat is graded.
 pub type Who = teacher | pupil(Size) | newcomer
 
@@ -15,6 +17,7 @@ pub type Person {
   pub readonly max_distance: Extent,
   pub readonly max_turn: Turn,
 }
+  claim 0 <= @spot.x <= 100_000 and 0 <= @spot.y <= 100_000
 
 // Obstacles and pupils are numbered by their positions in the plan.
 pub type Blocker = obstacle(Size) | person(Who)
@@ -28,6 +31,16 @@ pub type Scene {
   pub readonly pupils: List<Person>,
   pub readonly solids: List<Solid>,
 }
+  claim @teacher.is_teacher_of(@plan)
+  claim @pupils.size == @plan.pupils.size
+    and every at, pupil in @pupils { pupil.is_pupil_of(@plan, at) }
+
+  // Nothing and nobody is left out of the solids.
+  claim every at, obstacle in @plan.obstacles {
+    @solids.has(Solid { blocker: :obstacle(at), block: obstacle_shape(@plan.room, obstacle) })
+  }
+  claim @teacher.is_among(@solids)
+  claim every pupil in @pupils { pupil.is_among(@solids) }
 
 // These sizes are in centimetres. A rise or a drop is measured from the eyes.
 const head_width = 16
@@ -41,6 +54,11 @@ table Build | shoulder_drop: Int | hands_drop: Int | hands_width: Int {
 }
 
 pub fn Scene.new(classroom: Classroom) -> Scene {
+  claim result.plan == classroom.plan
+  claim every pupil, seat in classroom.seating.seat_of {
+    result.pupils[pupil].is_in(classroom.plan.seats[seat])
+  }
+
   plan = classroom.plan
   teacher = Person {
     who: :teacher,
@@ -56,11 +74,15 @@ pub fn Scene.new(classroom: Classroom) -> Scene {
     Solid { blocker: :obstacle(at), block: obstacle_block(plan.room, plan.obstacles[at]) }
   })
 
-  people = [teacher.head(), teacher.body()]
-  solids = obstacles + people + pupils.map(p => p.head()) + pupils.map(p => p.body())
+  Scene { plan, teacher, pupils, solids: obstacles + solids_of([teacher]) + solids_of(pupils) }
+}
 
-  // Someone whose shoulders aren't above the floor has no body to block a view.
-  Scene { plan, teacher, pupils, solids: solids.filter(s => s.block.low.z < s.block.high.z) }
+// Someone whose shoulders aren't above the floor has no body to block a view.
+fn solids_of(people: [Person]) -> List<Solid> {
+  claim every person in people { person.is_among(result) }
+
+  with_bodies = people.filter(person => person.shoulder_height() > 0)
+  people.map(person => person.head()) + with_bodies.map(person => person.body())
 }
 
 fn seated_pupil(classroom: Classroom, at: Size) -> Person {
@@ -78,6 +100,8 @@ fn seated_pupil(classroom: Classroom, at: Size) -> Person {
 
 // Someone as short as the shortest pupil, who joins the class in this seat.
 pub fn Scene.newcomer(self, seat: Seat) -> Person {
+  claim result.is_newcomer_to(@plan) and result.is_in(seat)
+
   shortest = @pupils.min_by(pupil => pupil.eye_height) else panic("a classroom has a pupil")
   Person {
     who: :newcomer,
