@@ -74,6 +74,11 @@ fn Vector.cross(self, other: Vector) -> Vector {
 }
 
 pub fn Beam.new(eye: Vector, panel: Panel) -> Beam {
+  claim result.eye == eye
+  claim result.leads_to(0, panel.start, panel.bottom)
+    and result.leads_to(1, panel.end, panel.bottom)
+  claim result.leads_to(2, panel.start, panel.top) and result.leads_to(3, panel.end, panel.top)
+
   rays = [
     panel.start.at_height(panel.bottom).minus(eye),
     panel.end.at_height(panel.bottom).minus(eye),
@@ -82,6 +87,11 @@ pub fn Beam.new(eye: Vector, panel: Panel) -> Beam {
   ]
   (left, right) = if rays[0].cross(rays[1]).z > 0 { (rays[0], rays[1]) } else { (rays[1], rays[0]) }
   Beam { eye, rays, sides: [Bound(rays, up.cross(left)), Bound(rays, right.cross(up))] }
+}
+
+spec fn Beam.leads_to(self, at: Size, spot: Spot, height: Int) -> Bool {
+  ray = @rays.get(at) else return false
+  @eye.x + ray.x == spot.x and @eye.y + ray.y == spot.y and @eye.z + ray.z == height
 }
 
 fn Bound.new(rays: [Vector; 4], axis: Vector) -> Bound {

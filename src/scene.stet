@@ -1,7 +1,7 @@
 // A classroom as shapes: where each eye is, what it looks at and what can get in the way.
 import ./classroom { Classroom, body_width }
 import ./geometry { Block, Panel, Spot, Vector }
-import ./plan { Direction, Extent, Obstacle, Plan, Room, Seat, Turn, Wall, WallArea }
+import ./plan { Direction, Extent, Length, Obstacle, Plan, Room, Seat, Turn, Wall, WallArea }
 
 part scene_rules
 
@@ -117,14 +117,25 @@ pub fn Scene.classmates_of(self, person: Person) -> List<Person> {
   @pupils.filter(pupil => pupil.who != person.who)
 }
 
-pub fn Person.eye(self) -> Vector { @spot.at_height(@eye_height) }
+pub fn Person.eye(self) -> Vector {
+  claim result == Vector { x: @spot.x, y: @spot.y, z: @eye_height }
+
+  @spot.at_height(@eye_height)
+}
 
 pub fn Person.face_toward(self, viewer: Spot) -> Panel {
+  claim result.bottom == @eye_height - 12 and result.top == @eye_height + 6
+  claim is_square_on(result, @spot, viewer, 16)
+
   panel_toward(@spot, viewer, head_width, @eye_height - face_drop, @eye_height + face_rise)
 }
 
 // The space below the chin in which most signs are made.
 pub fn Person.hands_toward(self, viewer: Spot) -> Panel {
+  claim result.top == @eye_height - 12
+  claim result.bottom == @eye_height - if @who is :teacher { 45 } else { 30 }
+  claim is_square_on(result, @spot, viewer, if @who is :teacher { 60 } else { 40 })
+
   bottom = @eye_height - @build().hands_drop
   panel_toward(@spot, viewer, @build().hands_width, bottom, @eye_height - face_drop)
 }
@@ -147,13 +158,28 @@ fn Person.body(self) -> Solid {
 
 // A panel around `centre` that's square on to the viewer, to the nearest centimetre.
 fn panel_toward(centre: Spot, viewer: Spot, width: Int, bottom: Int, top: Int) -> Panel {
-  x_apart = F64(viewer.x - centre.x)
-  y_apart = F64(viewer.y - centre.y)
-  scale = F64(width) / 2.0 / (x_apart * x_apart + y_apart * y_apart).sqrt()
-  x = (y_apart * scale).round().to_int() else panic("two people are never in one place")
-  y = (-x_apart * scale).round().to_int() else panic("two people are never in one place")
+  require viewer != centre
+
+  claim is_square_on(result, centre, viewer, width)
+
+  (x_apart, y_apart) = (viewer.x - centre.x, viewer.y - centre.y)
+  squared = x_apart * x_apart + y_apart * y_apart
+  x = divide_by_root(width * y_apart, 4 * squared)
+  y = divide_by_root(-width * x_apart, 4 * squared)
   start = Spot { x: centre.x - x, y: centre.y - y }
   Panel { start, end: Spot { x: centre.x + x, y: centre.y + y }, bottom, top }
+}
+
+// The whole number that's nearest to `number` divided by the square root of `square`.
+fn divide_by_root(number: Int, square: Int) -> Int {
+  require square > 0
+
+  claim is_nearest(result, number, square)
+
+  doubled = (4 * number * number / square).isqrt()
+  prove doubled * doubled * square <= 4 * number * number < (doubled + 1) * (doubled + 1) * square
+  rounded = (doubled + 1) / 2
+  if number < 0 { -rounded } else { rounded }
 }
 
 fn obstacle_block(room: Room, obstacle: Obstacle) -> Block {
@@ -171,6 +197,9 @@ fn block_around(centre: Spot, width: Int, depth: Int, bottom: Int, top: Int) -> 
 }
 
 pub fn wall_panel(room: Room, area: WallArea) -> Panel {
+  claim result.start == on_wall(room, area.wall, area.from) and result.bottom == area.bottom
+  claim result.end == on_wall(room, area.wall, area.to) and result.top == area.top
+
   (start, end) = match area.wall {
     :front => (Spot { x: area.from, y: 0 }, Spot { x: area.to, y: 0 })
     :back => (Spot { x: area.from, y: room.depth }, Spot { x: area.to, y: room.depth })
@@ -183,6 +212,8 @@ pub fn wall_panel(room: Room, area: WallArea) -> Panel {
 
 // A window's glass, as a thin block just outside its wall.
 pub fn pane(room: Room, area: WallArea) -> Block {
+  claim is_pane_of(result, room, area)
+
   panel = wall_panel(room, area)
   var block = Block { low: panel.start.at_height(area.bottom), high: panel.end.at_height(area.top) }
   match area.wall {
@@ -197,6 +228,8 @@ pub fn pane(room: Room, area: WallArea) -> Block {
 
 // Where a block would seem to be, if this wall were a mirror.
 pub fn reflection(room: Room, wall: Wall, block: Block) -> Block {
+  claim is_mirror_image(result, room, wall, block)
+
   match wall {
     :front => block.mirrored_at_y(0)
     :back => block.mirrored_at_y(room.depth)

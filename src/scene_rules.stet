@@ -65,3 +65,55 @@ pub spec fn obstacle_shape(room: Room, obstacle: Obstacle) -> Block {
     high: Vector { x: obstacle.x + x, y: obstacle.y + y, z: obstacle.top else room.height },
   }
 }
+
+// Each end of the panel is half the width from the signer, at right angles to the viewer, to the
+// nearest centimetre.
+pub spec fn is_square_on(panel: Panel, signer: Spot, viewer: Spot, width: Int) -> Bool {
+  (x, y) = (panel.end.x - signer.x, panel.end.y - signer.y)
+  (x_apart, y_apart) = (viewer.x - signer.x, viewer.y - signer.y)
+  squared = x_apart * x_apart + y_apart * y_apart
+  panel.start.x == signer.x - x
+    and panel.start.y == signer.y - y
+    and is_nearest(x, width * y_apart, 4 * squared)
+    and is_nearest(y, -width * x_apart, 4 * squared)
+}
+
+// `whole` is within a half of `number` divided by the square root of `square`.
+spec fn is_nearest(whole: Int, number: Int, square: Int) -> Bool {
+  (below, above) = (max(2 * whole.abs() - 1, 0), 2 * whole.abs() + 1)
+  has_same_sign = if number < 0 { whole <= 0 } else { whole >= 0 }
+  has_same_sign and below * below * square <= 4 * number * number < above * above * square
+}
+
+pub spec fn on_wall(room: Room, wall: Wall, along: Length) -> Spot {
+  match wall {
+    :front => Spot { x: along, y: 0 }
+    :back => Spot { x: along, y: room.depth }
+    :left => Spot { x: 0, y: along }
+    :right => Spot { x: room.width, y: along }
+  }
+}
+
+// Where a block begins and ends, measured along a wall, out from it into the room, and up.
+spec data Spans { along: (Int, Int), out: (Int, Int), up: (Int, Int) }
+
+spec fn spans(room: Room, wall: Wall, block: Block) -> Spans {
+  (x, y) = ((block.low.x, block.high.x), (block.low.y, block.high.y))
+  up = (block.low.z, block.high.z)
+  match wall {
+    :front => Spans { along: x, out: y, up }
+    :back => Spans { along: x, out: (room.depth - y.1, room.depth - y.0), up }
+    :left => Spans { along: y, out: x, up }
+    :right => Spans { along: y, out: (room.width - x.1, room.width - x.0), up }
+  }
+}
+
+pub spec fn is_pane_of(block: Block, room: Room, area: WallArea) -> Bool {
+  spans(room, area.wall, block)
+    == Spans { along: (area.from, area.to), out: (-1, 0), up: (area.bottom, area.top) }
+}
+
+pub spec fn is_mirror_image(image: Block, room: Room, wall: Wall, block: Block) -> Bool {
+  real = spans(room, wall, block)
+  spans(room, wall, image) == Spans { ..real, out: (-real.out.1, -real.out.0) }
+}
