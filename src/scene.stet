@@ -54,10 +54,7 @@ table Build | shoulder_drop: Int | hands_drop: Int | hands_width: Int {
 }
 
 pub fn Scene.new(classroom: Classroom) -> Scene {
-  claim result.plan == classroom.plan
-  claim every pupil, seat in classroom.seating.seat_of {
-    result.pupils[pupil].is_in(classroom.plan.seats[seat])
-  }
+  claim result.shows(classroom)
 
   plan = classroom.plan
   teacher = Person {

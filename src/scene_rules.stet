@@ -3,6 +3,13 @@
 // both.
 part of scene
 
+// The scene has the classroom's plan, and each pupil is where they now sit.
+pub spec fn Scene.shows(self, classroom: Classroom) -> Bool {
+  @plan == classroom.plan and every pupil, seat in classroom.seating.seat_of {
+    @pupils[pupil].is_in(classroom.plan.seats[seat])
+  }
+}
+
 pub spec fn Person.is_teacher_of(self, plan: Plan) -> Bool {
   @who is :teacher
     and @spot == Spot { x: plan.teacher.x, y: plan.teacher.y }
