@@ -3,6 +3,7 @@ import cli
 import io
 import system
 import ./classroom { Classroom }
+import ./grades
 import ./plan { Plan }
 import ./report
 import ./survey
@@ -24,6 +25,15 @@ data Outcome { output: Text, exit_code: u8 = 0 }
 fn load(file: cli.File) -> Classroom { Classroom(Plan.from_json(io.read(file.path()))) }
 
 fn check_seats(classroom: Classroom) -> Outcome {
+  claim if grades.of_class(classroom) returns class {
+    result.exit_code
+      == if every pupil in class { pupil.lessons.passes and pupil.discussion.passes } {
+        0
+      } else {
+        1
+      }
+  }
+
   seats = survey.of(classroom)
   exit_code = if seats.any(seat => seat.fails_a_pupil()) { exit_pupil_fails } else { 0 }
   Outcome { output: report.of_survey(classroom.plan, seats), exit_code }

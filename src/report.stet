@@ -154,11 +154,7 @@ fn changes(before: Grades, after: Grades) -> Text {
 }
 
 fn who_fails(graded: Graded) -> Text {
-  var names = List<Text>()
-  for at, pupil in graded.classroom.plan.pupils {
-    if not graded.grades[at].both_pass() { names.push(pupil.name) }
-  }
-
+  names = graded.failing().map(pupil => graded.classroom.plan.pupils[pupil].name)
   if names.is_empty() { "Every pupil passes." } else { "Still failing: {names.join(", ")}." }
 }
 

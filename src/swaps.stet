@@ -13,6 +13,20 @@ pub fn Graded.new(classroom: Classroom) -> Graded {
   Graded { classroom, grades: grades.of_class(classroom) }
 }
 
+// The pupils who fail for lessons, for discussion or for both, by their positions in the plan.
+pub fn Graded.failing(self) -> List<Size> {
+  claim every pupil, has in @grades {
+    result.has(pupil) == (has.lessons is :poor or has.discussion is :poor)
+  }
+
+  var pupils = List<Size>()
+  for pupil, has in @grades {
+    if not has.both_pass() { pupils.push(pupil) }
+  }
+
+  pupils
+}
+
 pub data Suggestion { swap: Swap, before: Graded, after: Graded }
 
 // Swaps to make in order, until no single swap would help. Each is judged in the room that the ones
