@@ -184,6 +184,45 @@ test "the example's swaps say who moves and who gains" with scenarios {
   })
 }
 
+// The passes in the table that `check` prints, such as ("pupil 2", "lessons").
+fn printed_passes(sample: Plan) -> List<(Text, Text)> {
+  output = check_seats(Classroom(sample)).output
+  var passes = List<(Text, Text)>()
+  for row in output.lines()[1..1 + sample.seats.size] {
+    [_, "pupil", number, lessons, discussion, ..] = row.words().list() else continue
+    if lessons != "FAIL" { passes.push(("pupil {number}", "lessons")) }
+    if discussion != "FAIL" { passes.push(("pupil {number}", "discussion")) }
+  }
+
+  passes
+}
+
+test "a teacher who makes the printed moves, and checks after each, sees no pass lost" (seed: u32) {
+  set_time_limit(120s)
+  var sample = samples.scattered(seed)
+  output = suggest_swaps(Classroom(sample)).output
+  for line in output.lines() {
+    (_, some(moves)) = line.cut_text(". Move ") else continue
+    had = printed_passes(sample)
+    for move in moves.trim_suffix(".").split_text(", and ") {
+      ["pupil", number, "from", "seat", from, "to", to] =
+        move.words().list() else panic("not a move")
+      edit pupil = sample.pupils.first_where(p => p.name == "pupil {number}") else panic("no pupil")
+      expect pupil.seat == from
+      pupil.seat = to
+    }
+
+    has = printed_passes(sample)
+    expect had.all(pass => has.has(pass))
+  }
+
+  passes = printed_passes(sample)
+  names = sample.pupils.map(pupil => pupil.name)
+  failing = names.filter(name => passes.count(pass => pass.0 == name) < 2).join(", ")
+  ending = if failing.is_empty() { "Every pupil passes" } else { "Still failing: {failing}" }
+  expect output.ends_with("\n{ending}.\n")
+}
+
 test "a class that needs no swaps is told so" with scenarios {
   stdout = "No single swap would help without harming someone.\n\nEvery pupil passes.\n"
   with_tool(() => {

@@ -23,6 +23,16 @@ test "a short pupil changes places with one who can see over the obstacle" {
 
 test "a bad seat isn't passed on to someone else" { expect suggested(behind_a_desk()) == [] }
 
+test "a pupil who fails for both still keeps their sight of the teacher" {
+  var sample = behind_a_desk()
+  sample.pupils[1].max_distance = 400
+  sample.pupils[1].max_turn = 40
+  expect Graded(Classroom(sample)).grades[1]
+    == Grades { sees_teacher: true, lessons: :poor, discussion: :poor }
+  expect Graded(Classroom(sample).swapped(0, 1)).grades[0].lessons.passes
+  expect suggested(sample) == []
+}
+
 test "a pupil moves to an empty seat, unless that blocks someone who stays put" {
   var sample = samples.two_pupils()
   sample.limits.max_turn = 180
