@@ -37,12 +37,17 @@ pub fn suggest(classroom: Classroom) -> List<Suggestion> {
   claim every at in 1..result.size { result[at].before == result[at - 1].after }
   claim every step in result { is_sound(step) }
 
+  // Each is the best safe swap, and none that's safe would improve on where they end.
+  claim every step in result { is_unbeaten(step.after.grades, step.before) }
+  claim if result.last() is some(last) { is_unbeaten(last.after.grades, last.after) }
+  claim if result.is_empty() { is_unbeaten(Graded(classroom).grades, Graded(classroom)) }
+
   var suggestions = List<Suggestion>(), current = Graded(classroom)
   while best_swap(current) is some(suggestion) {
     invariant if suggestions.last() is some(last) {
       last.after == current
     } else {
-      current.classroom == classroom
+      current == Graded(classroom)
     }
 
     current = suggestion.after
@@ -85,17 +90,50 @@ spec fn helps_somebody(before: [Grades], after: [Grades]) -> Bool {
   }
 }
 
+// No safe swap from `start` scores higher than `best`.
+spec fn is_unbeaten(best: [Grades], start: Graded) -> Bool {
+  seat_count = start.classroom.plan.seats.size
+  every a in 0..seat_count {
+    every b in a + 1..seat_count { not beats(start, a, b, score(best)) }
+  }
+}
+
+spec fn beats(start: Graded, a: Size, b: Size, best_score: (Int, Int, Int)) -> Bool {
+  score_if_safe(start, a, b) is some(swapped_score) and swapped_score > best_score
+}
+
+spec fn score_if_safe(start: Graded, a: Size, b: Size) -> (Int, Int, Int)? {
+  opaque
+  if not (a < b < start.classroom.plan.seats.size) { return none }
+  if Graded(start.classroom.swapped(a, b)) returns _ {
+    after = Graded(start.classroom.swapped(a, b))
+    if keeps_every_pass(start.grades, after.grades) { return score(after.grades) }
+  }
+
+  none
+}
+
 // Of equally helpful swaps, the one whose seats come first in the plan wins.
 fn best_swap(before: Graded) -> Suggestion? {
   claim if result is some(step) { step.before == before and is_sound(step) }
+  claim is_unbeaten(if result is some(step) { step.after.grades } else { before.grades }, before)
 
   seat_count = before.classroom.plan.seats.size
   var best: Suggestion? = none, best_score = score(before.grades)
   for first_seat in 0..seat_count {
     invariant if best is some(step) { step.before == before and is_sound(step) }
     invariant best_score >= score(before.grades)
+    invariant best_score
+      == if best is some(step) { score(step.after.grades) } else { score(before.grades) }
+    invariant every a in 0..first_seat {
+      every b in a + 1..seat_count { not beats(before, a, b, best_score) }
+    }
 
     for second_seat in first_seat + 1..seat_count {
+      invariant every b in first_seat + 1..second_seat {
+        not beats(before, first_seat, b, best_score)
+      }
+
       // Everyone is graded again, since a tall pupil who moves can block one who didn't.
       after = Graded(before.classroom.swapped(first_seat, second_seat))
       if score(after.grades) > best_score and harms_nobody(before.grades, after.grades) {
