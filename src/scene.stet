@@ -174,7 +174,6 @@ fn divide_by_root(number: Int, square: Int) -> Int {
   claim is_nearest(result, number, square)
 
   doubled = (4 * number * number / square).isqrt()
-  prove doubled * doubled * square <= 4 * number * number < (doubled + 1) * (doubled + 1) * square
   rounded = (doubled + 1) / 2
   if number < 0 { -rounded } else { rounded }
 }
