@@ -89,11 +89,13 @@ spec fn is_open(scene: Scene, beam: Beam, viewer: Person, signer: Person) -> Boo
       or beam.misses(:in_front, solid.block)
   }
 
-  no_light_behind = every window in scene.plan.windows {
-    if window.bright { beam.misses(:behind, pane(scene.plan.room, window.on)) }
-  }
+  nothing_in_front and has_no_light_behind(scene.plan, beam)
+}
 
-  nothing_in_front and no_light_behind
+spec fn has_no_light_behind(plan: Plan, beam: Beam) -> Bool {
+  every window in plan.windows {
+    if window.bright { beam.misses(:behind, pane(plan.room, window.on)) }
+  }
 }
 
 // The beam reaches its panel without entering any of the plan's obstacles, or the head or body of
@@ -172,6 +174,10 @@ spec fn can_sweep(viewer: Person, start: Spot, end: Spot) -> Bool {
 }
 
 fn is_unspoiled(scene: Scene, beam: Beam, ends: [Who]) -> Bool {
+  claim if result {
+    misses_solids(scene, beam, ends) and has_no_light_behind(scene.plan, beam)
+  }
+
   claim if result { passes_everything(scene, beam, ends) } by { solids_suffice(scene, beam, ends) }
 
   not scene.solids.any(solid => hides(solid, beam, ends))
@@ -221,6 +227,9 @@ fn View.note_reflected_windows(edit self, scene: Scene, beam: Beam) {
 }
 
 fn is_within_limits(viewer: Person, spot: Spot) -> Bool {
+  claim result
+    == (is_near(viewer, spot) and viewer.spot.turn_to(viewer.facing, spot).abs() <= viewer.max_turn)
+
   viewer.spot.distance_to(spot) <= viewer.max_distance
     and viewer.spot.turn_to(viewer.facing, spot).abs() <= viewer.max_turn
 }
