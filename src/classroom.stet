@@ -45,6 +45,8 @@ pub fn Classroom.new(take plan: Plan) -> Classroom fails PlanError {
 pub fn Classroom.swapped(self, a: Size, b: Size) -> Classroom {
   require a < @plan.seats.size, b < @plan.seats.size
 
+  claim result.plan == @plan and result.seating == @seating.swapped(a, b)
+
   Classroom { plan: @plan, seating: @seating.swapped(a, b) }
 }
 
