@@ -4,6 +4,7 @@
 - **Whose are "their own limits"?** They could be the teachers' or the pupils'. The plan has both: limits for the class, which any pupil's own replace.
 - **What else does a pass need?** The spec only says that it needs the teacher's signing. Here lessons also need the whole board, and discussion needs a share of the classmates, which the teacher can set.
 - **How much of a face or of the hands may be hidden?** Here none, since a wrong pass costs a child more than a wrong failure. The sizes of bodies and of signing are estimates, which a teacher of Nepali Sign Language should look over.
+- **Should a very low eye height be refused?** The spec gives no least height, so any from 1 cm is accepted, though it's likely to be a slip and puts the hands below the floor.
 
 ## Rules that must always hold
 1. A seat that can't see the teacher's face and hands never passes, however good its other views.
@@ -14,7 +15,7 @@
 6. Every suggested swap helps somebody.
 
 ## Other rules
-- A person blocks views as two boxes: a body 30 cm square up to the shoulders, and a head 16 cm square that ends 12 cm above the eyes. Shoulders are 18 cm below a pupil's eyes, and 22 cm below the teacher's.
+- A person blocks views as two boxes: a body 30 cm square up to the shoulders, and a head 16 cm square that ends 12 cm above the eyes. Shoulders are 18 cm below a pupil's eyes, and 22 cm below the teacher's. Someone whose shoulders wouldn't be above the floor is just a head.
 - A face is 16 cm wide, from 6 cm above the eyes to the chin, 12 cm below them. A pupil's hands use a space 40 cm wide, from the chin to 30 cm below the eyes. The teacher's is 60 cm wide, and ends 45 cm below them.
 - A signer is taken to turn toward each viewer, and needs their full width clear, with its edges placed to the nearest centimetre. One whose turning limit can't bring them at least side on isn't seen.
 - The teacher stays in one place, can turn any way, and has the class's distance limit.

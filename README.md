@@ -72,17 +72,31 @@ pub fn seats_cut_off_from_the_teacher(json: [u8]) -> List<Text> {
 ```
 
 ## What's proved
-These hold for every call that returns an answer.
-- A seat that can't see the teacher's signing passes for neither lessons nor discussion. A seat passes for lessons exactly if it sees the teacher and the board.
-- If a viewer is said to see a signer, no line from the viewer's eye to the face or hands goes through the shape of an obstacle or of a third person, or on into a bright window. The signer is within that viewer's own limits for distance and turning. Making those lines and shapes from the plan, and measuring the turn, are only tested.
+These hold for every call that returns an answer. They reach from a checked plan to the survey and the swaps that are handed to `report`.
+
+**Views**
+- Every obstacle in the plan, and the head and body of the teacher and of each pupil, is in its place and at its full size. So are faces, hands, windows and the board. NOTES.md gives the sizes.
+- Each pupil is judged from their own seat, at their own height and with their own limits. The teacher has the class's distance limit. An empty seat has both of the class's limits, and the shortest pupil's height.
+- If a viewer is said to see a signer, no line from the viewer's eye to the face or hands goes through an obstacle or a third person, or on into a bright window. The signer is within the viewer's limits for distance and turning, and can turn at least side on.
+- If a view of the board is called clear, no line to it goes through an obstacle or another person, and a shiny board reflects no bright window. Every centimetre of it is within the viewer's distance limit, and they can turn from one end to the other within their turning limit.
 - A view of a signer has a problem listed exactly if the signer isn't seen.
+
+**Grades**
+- The survey has every seat, with the pupil who sits there, and a sightline to the teacher and to each classmate. Each of a sightline's two views is made in its own direction.
+- No seat in the survey passes for lessons or for discussion unless its view of the teacher is clear. Its grades are exactly those of the table above, and are the ones by which swaps are judged.
+- `check` chooses exit code 1 exactly if some pupil fails for lessons or for discussion. `swaps` picks out exactly such pupils as still failing.
+
+**Swaps**
 - Every pupil always has exactly one seat, and shares it with nobody. A suggested swap moves only those in its two seats.
 - If the swaps are made in order, none takes away anyone's pass or their sight of the teacher. Each raises somebody's grade, or lets somebody see the teacher.
+- No safe swap scores higher than the one that's suggested, and at the end of the list none would raise the class's score.
 
 ## What's only tested
-- A view isn't called blocked when it's clear. The geometry is compared with a model that uses another method.
-- The views of the board, a signer whose back is turned, views that are clear in one direction only, and which obstruction is named.
-- The share of classmates, fair against good, and that each swap is the best and the list is complete. These are compared with a model on generated rooms.
-- Reading and checking a plan, matching grades to seats, empty seats, and all that's printed.
+- Measuring a turn, and telling which end of the board is on the left. What's proved about turning takes these as given.
+- That a view isn't called spoiled when it's clear, and that the right obstruction is named. A program that called every view blocked would meet the claims about views. So on generated rooms, every view is compared with a model that works from the plan by other methods.
+- That the score ranks swaps as described above, and how ties are broken. These are compared with a model too.
+- Reading and checking a plan, including finding each pupil's seat by its name.
+- All that's printed, that "Still failing" is about the seating after the last swap, and that the command exits with the code that was chosen. One test makes the printed moves in the plan, and checks it again after each.
 
-Overflow and indexes are checked as the program runs, and a test runs it on the largest room.
+## What's checked as it runs
+Overflow, indexes, and that a viewer and a signer are never in one place. It isn't proved that these checks never stop the program, or that the search for swaps ends. A test runs both commands on the largest room.
