@@ -89,12 +89,12 @@ These hold for every call that returns an answer. They reach from a checked plan
 **Swaps**
 - Every pupil always has exactly one seat, and shares it with nobody. A suggested swap moves only those in its two seats.
 - If the swaps are made in order, none takes away anyone's pass or their sight of the teacher. Each raises somebody's grade, or lets somebody see the teacher.
-- No safe swap scores higher than the one that's suggested, and at the end of the list none would raise the class's score.
+- No safe swap ranks above the one that's suggested, and at the end of the list none would give a better seating.
 
 ## What's only tested
 - Measuring a turn, and telling which end of the board is on the left. What's proved about turning takes these as given.
 - That a view isn't called spoiled when it's clear, and that the right obstruction is named. A program that called every view blocked would meet the claims about views. So on generated rooms, every view is compared with a model that works from the plan by other methods.
-- That the score ranks swaps as described above, and how ties are broken. These are compared with a model too.
+- That seatings are ranked as the section on swaps says, and how ties are broken. These are compared with a model too.
 - Reading and checking a plan, including finding each pupil's seat by its name.
 - All that's printed, that "Still failing" is about the seating after the last swap, and that the command exits with the code that was chosen. One test makes the printed moves in the plan, and checks it again after each.
 
