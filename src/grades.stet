@@ -81,6 +81,7 @@ fn for_discussion(scene: Scene, pupil: Person) -> Grade {
   prove sees_enough_classmates(scene, pupil)
     == (classmates.count(other => follows(scene, pupil, other)) >= needed)
   for at, classmate in classmates {
+    // Of the classmates tried so far, all but `unseen` are seen.
     invariant at - unseen == classmates[..at].count(other => follows(scene, pupil, other))
     invariant classmates.size - unseen >= needed
     invariant (unseen == 0) == every other in classmates[..at] { follows(scene, pupil, other) }

@@ -121,6 +121,7 @@ fn best_swap(before: Graded) -> Suggestion? {
   seat_count = before.classroom.plan.seats.size
   var best: Suggestion? = none, best_score = score(before.grades)
   for first_seat in 0..seat_count {
+    // Only a sound swap is ever kept.
     invariant if best is some(step) { step.before == before and is_sound(step) }
     invariant best_score >= score(before.grades)
     invariant best_score

@@ -178,7 +178,7 @@ fn is_unspoiled(scene: Scene, beam: Beam, ends: [Who]) -> Bool {
     misses_solids(scene, beam, ends) and has_no_light_behind(scene.plan, beam)
   }
 
-  claim if result { passes_everything(scene, beam, ends) } by { solids_suffice(scene, beam, ends) }
+  claim if result { passes_everything(scene, beam, ends) }
 
   not scene.solids.any(solid => hides(solid, beam, ends))
     and not scene.plan.windows.any(window => glares(scene.plan.room, window, beam))
