@@ -2,12 +2,12 @@
 import cli
 import io
 import system
-import ./classroom { Classroom }
-import ./grades
-import ./plan { Plan }
-import ./report
-import ./survey
-import ./swaps
+import sightlines/classroom { Classroom }
+import sightlines/grades
+import sightlines/plan { Plan }
+import sightlines/report
+import sightlines/survey
+import sightlines/swaps
 
 // Judges whether deaf pupils can see the teacher, the board and each other.
 type Command =

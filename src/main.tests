@@ -1,7 +1,7 @@
 // These tests run the real main on a simulated machine.
 import json
 import server/scenarios { CommandResult, run_command, start_command, write_file }
-import ./plan { Seat, WallArea, Window }
+import sightlines/plan { Seat, WallArea, Window }
 import ./samples
 
 const example: [u8] = embed "../examples/class-4.json"
