@@ -2,9 +2,9 @@
 
 Judges a classroom by whether deaf pupils can see the teacher, the board and each other. It grades each seat for lessons and for discussion, names what's in the way, and suggests seat swaps. It's a Stet library with a small command.
 
-    stet build
-    tmp/main check examples/class-4.json
-    tmp/main swaps examples/class-4.json
+    stet build src/sightlines/main.stet -o tmp/sightlines
+    tmp/sightlines check examples/class-4.json
+    tmp/sightlines swaps examples/class-4.json
 
 `check` prints the grades, how many classmates each seat sees and is seen by, and the reasons:
 
@@ -57,15 +57,14 @@ A swap exchanges two pupils, or moves one to an empty seat. The best one lets th
 `swaps` takes about 2 seconds for 30 pupils, and up to a minute for 60. `check` takes under a second for either.
 
 ## The library
-Every module in src/ but main.stet is the library, which reads and prints nothing. `Classroom` checks a `Plan`, `survey.of` returns each seat's grades and views, `swaps.suggest` returns the swaps, and `report` puts either into words. From a file in src/:
+The modules in this folder are the library, which opens no files and prints nothing. `sightlines.load` reads a plan from JSON and checks it, and `Classroom` checks a `Plan` that you've built. `survey.of` returns each seat's grades and views, `swaps.suggest` returns the swaps, and `report` puts either into words. In your own project, run `stet add DIR school/sightlines`, where DIR is this folder, and then:
 
 ```stet
-import ./classroom { Classroom }
-import ./plan { Plan }
-import ./survey
+import school/sightlines
+import school/sightlines/survey
 
 pub fn seats_cut_off_from_the_teacher(json: [u8]) -> List<Text> {
-  classroom = Classroom(Plan.from_json(json))
+  classroom = sightlines.load(json)
   cut_off = survey.of(classroom).filter(seat => not seat.grades.sees_teacher)
   cut_off.map(seat => classroom.plan.seats[seat.seat].name)
 }

@@ -2,6 +2,10 @@
 # Runs both commands on a class of 30, seated in a ring that fills the largest room allowed.
 set -eu
 
+scratch=$(mktemp -d)
+trap 'rm -rf "$scratch"' EXIT
+cd "$scratch"
+
 awk 'BEGIN {
   print "{\"room\": {\"width\": 100000, \"depth\": 100000, \"height\": 100000},"
   print "\"limits\": {\"max_distance\": 100000, \"max_turn\": 180},"

@@ -1,6 +1,9 @@
 // A room plan as a teacher writes it, in whole centimetres and degrees.
 //
 // For someone who faces the front wall, x is measured from the left wall and y from the front one.
+
+pub module
+
 import json { Json }
 
 // Up to a kilometre, the products of three lengths that the geometry takes are exact.
@@ -76,7 +79,7 @@ pub data Pupil {
 }
 
 // An unknown field is refused, since a misspelled "obstacles" would let blocked seats pass.
-pub fn Plan.from_json(source: [u8]) -> Plan { json.decode_strict<Plan>(source) }
+pub fn Plan.from_json(source: [u8]) -> Plan fails json.Error { json.decode_strict<Plan>(source) }
 
 pub fn Room.length_of(self, wall: Wall) -> Extent {
   match wall {

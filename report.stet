@@ -1,4 +1,7 @@
 // Puts the library's answers into words for a teacher.
+
+pub module
+
 import printf
 import unicode
 import ./grades { Grade, Grades }

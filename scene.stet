@@ -1,4 +1,7 @@
 // A classroom as shapes: where each eye is, what it looks at and what can get in the way.
+
+pub module
+
 import ./classroom { Classroom, body_width }
 import ./geometry { Block, Panel, Spot, Vector }
 import ./plan { Direction, Extent, Length, Obstacle, Plan, Room, Seat, Turn, Wall, WallArea }

@@ -1,10 +1,10 @@
 // These tests run the real main on a simulated machine.
 import json
 import server/scenarios { CommandResult, run_command, start_command, write_file }
-import sightlines/plan { Seat, WallArea, Window }
-import ./samples
+import sightlines/plan { Plan, Seat, WallArea, Window }
+import /samples
 
-const example: [u8] = embed "../examples/class-4.json"
+const example: [u8] = embed "../../examples/class-4.json"
 
 fn with_tool(scene: fn()) { scenarios.run(main, autostart: false, scene) }
 

@@ -1,4 +1,7 @@
 // A plan that has been checked, with its pupils seated.
+
+pub module
+
 import unicode
 import ./plan { Plan, Room, WallArea }
 import ./seating { Seating }

@@ -1,4 +1,7 @@
 // Grades a seat for lessons and for discussion, by what its pupil sees and who sees them.
+
+pub module
+
 import ./classroom { Classroom }
 import ./plan { Percent }
 import ./scene { Person, Scene }

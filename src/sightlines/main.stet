@@ -1,10 +1,10 @@
 // The command that drives the library. Only this module reads or prints anything.
 import cli
 import io
+import sightlines
 import system
 import sightlines/classroom { Classroom }
 import sightlines/grades
-import sightlines/plan { Plan }
 import sightlines/report
 import sightlines/survey
 import sightlines/swaps
@@ -22,7 +22,7 @@ const exit_output_lost: u8 = 3
 
 data Outcome { output: Text, exit_code: u8 = 0 }
 
-fn load(file: cli.File) -> Classroom { Classroom(Plan.from_json(io.read(file.path()))) }
+fn load(file: cli.File) -> Classroom { sightlines.load(io.read(file.path())) }
 
 fn check_seats(classroom: Classroom) -> Outcome {
   claim if grades.of_class(classroom) returns class {

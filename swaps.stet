@@ -1,4 +1,7 @@
 // Suggests seat swaps that help somebody and cost nobody a pass.
+
+pub module
+
 import ./classroom { Classroom }
 import ./grades { Grades }
 

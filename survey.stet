@@ -1,4 +1,7 @@
 // Every seat's grades, with the views that explain them.
+
+pub module
+
 import ./classroom { Classroom }
 import ./grades { Grades }
 import ./scene { Person, Scene, Who }

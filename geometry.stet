@@ -1,6 +1,8 @@
 // Exact geometry in whole centimetres. A view is tested as a solid shape and not as a few sample
 // lines, so even a thin pole can't slip through unnoticed.
 
+pub module
+
 part proofs/geometry
 
 pub data Vector { x: Int, y: Int, z: Int }

@@ -1,4 +1,7 @@
 // What one person can see of another, or of the board. Each direction is a view of its own.
+
+pub module
+
 import ./geometry { Beam, Spot }
 import ./plan { Plan, Room, WallArea, Window }
 import ./scene {

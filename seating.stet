@@ -1,5 +1,7 @@
 // Who sits where. Pupils and seats are numbered by their positions in the plan.
 
+pub module
+
 pub type Seating { pub readonly seat_count: Size, pub readonly seat_of: List<Size> }
   // Each pupil has one seat, which exists, and no two pupils have the same one.
   claim every seat in @seat_of { seat < @seat_count }
