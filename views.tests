@@ -220,6 +220,32 @@ test "only a shiny board reflects a window, and only toward some seats" {
   expect board(sample, asha) == []
 }
 
+test "a window that's just beside the signer doesn't dazzle, even along a slanting view" {
+  var sample = samples.two_pupils()
+  sample.teacher = Teacher { x: 500, y: 60, eye_height: 120 }
+  sample.seats[0] = Seat { name: "A", x: 780, y: 150, facing: 290 }
+
+  // The line past the edge of the teacher's hands meets the wall at x = 69.3.
+  sample.windows = [window_on(:front, 0, each(65..=69))]
+  expect signing(sample, asha, :teacher) == []
+
+  sample.windows = [window_on(:front, 0, 70)]
+  expect signing(sample, asha, :teacher) == [:glare(:hands, 0)]
+}
+
+test "a shiny board doesn't reflect a window that's just past its edge" {
+  var sample = samples.two_pupils()
+  sample.board.shiny = true
+  sample.board.on.from = 450
+
+  // The line that the board's left edge reflects meets the right wall at y = 560.
+  sample.windows = [window_on(:right, each(560, 561), 600)]
+  expect board(sample, asha) == []
+
+  sample.windows = [window_on(:right, 559, 600)]
+  expect board(sample, asha) == [:glare(:board, 0)]
+}
+
 test "the quick answer agrees with the full list of problems" (seed: u32) {
   scene = Scene(Classroom(samples.scattered(seed)))
   people = scene.pupils + [scene.teacher]
