@@ -50,7 +50,7 @@ pub fn signer_problems(plan: Plan, viewer: Figure, signer: Figure) -> Set<Proble
     }
 
     for at, window in plan.windows {
-      if window.bright and meets(viewer.eye, panel, :behind, slab(plan, window.on, 1)) {
+      if window.bright and meets(viewer.eye, panel, :behind, patch(plan, window.on)) {
         problems.add(:glare(target, at))
       }
     }
@@ -62,7 +62,7 @@ pub fn signer_problems(plan: Plan, viewer: Figure, signer: Figure) -> Set<Proble
 }
 
 pub fn board_problems(plan: Plan, viewer: Figure) -> Set<Problem> {
-  Block { low, high } = slab(plan, plan.board.on, 0)
+  Block { low, high } = patch(plan, plan.board.on)
   (start, end) = (Spot { x: low.x, y: low.y }, Spot { x: high.x, y: high.y })
   panel = Panel { start, end, bottom: low.z, top: high.z }
   var problems = Set<Problem>()
@@ -77,9 +77,7 @@ pub fn board_problems(plan: Plan, viewer: Figure) -> Set<Problem> {
   }
 
   for at, window in plan.windows {
-    if plan.board.shiny
-        and window.bright
-        and meets(image, panel, :behind, slab(plan, window.on, 1)) {
+    if plan.board.shiny and window.bright and meets(image, panel, :behind, patch(plan, window.on)) {
       problems.add(:glare(:board, at))
     }
   }
@@ -123,15 +121,15 @@ fn shapes(plan: Plan, left_out: [Who]) -> List<(Blocker, Block)> {
   found
 }
 
-// An area of a wall, and the given thickness outside it.
-fn slab(plan: Plan, area: WallArea, thickness: Int) -> Block {
+// An area of a wall, which has no thickness.
+fn patch(plan: Plan, area: WallArea) -> Block {
   along: (Int, Int) = (area.from, area.to)
   (width, depth) = (Int(plan.room.width), Int(plan.room.depth))
   (x, y) = match area.wall {
-    :front => (along, (-thickness, 0))
-    :back => (along, (depth, depth + thickness))
-    :left => ((-thickness, 0), along)
-    :right => ((width, width + thickness), along)
+    :front => (along, (0, 0))
+    :back => (along, (depth, depth))
+    :left => ((0, 0), along)
+    :right => ((width, width), along)
   }
 
   low = Vector { x: x.0, y: y.0, z: area.bottom }
@@ -176,27 +174,31 @@ fn is_behind(viewer: Figure, a: Vector, b: Vector) -> Bool {
 // The model knows nothing of planes. A point of the beam is eye + s * corner + u * across + v * up,
 // with 0 < u, v < s, so meeting a block is a system of inequalities in s, u and v.
 pub fn meets(eye: Vector, panel: Panel, stretch: Stretch, solid: Block) -> Bool {
-  var rows: List<[Int; 4]> = [[0, 1, 0, 0], [0, 0, 1, 0], [1, -1, 0, 0], [1, 0, -1, 0]]
-  rows.push(if stretch is :in_front { [-1, 0, 0, 1] } else { [1, 0, 0, -1] })
+  var rows: List<Row> = [[0, 1, 0, 0, 1], [0, 0, 1, 0, 1], [1, -1, 0, 0, 1], [1, 0, -1, 0, 1]]
+  rows.push(if stretch is :in_front { [-1, 0, 0, 1, 1] } else { [1, 0, 0, -1, 1] })
   for (from, s, u, v, low, high) in [
     (eye.x, panel.start.x - eye.x, panel.end.x - panel.start.x, 0, solid.low.x, solid.high.x),
     (eye.y, panel.start.y - eye.y, panel.end.y - panel.start.y, 0, solid.low.y, solid.high.y),
     (eye.z, panel.bottom - eye.z, 0, panel.top - panel.bottom, solid.low.z, solid.high.z),
   ] {
-    rows.push([s, u, v, from - low])
-    rows.push([-s, -u, -v, high - from])
+    margin = if low == high { 0 } else { 1 }  // A point can be on a flat block, but not within it.
+    rows.push([s, u, v, from - low, margin])
+    rows.push([-s, -u, -v, high - from, margin])
   }
 
-  eliminate(eliminate(eliminate(rows, 2), 1), 0).all(row => row[3] > 0)
+  eliminate(eliminate(eliminate(rows, 2), 1), 0).all(row => row[3] > 0 or row[3..] == [0, 0])
 }
 
-// One step of Fourier-Motzkin elimination. A row [a, b, c, d] says that as + bu + cv + d > 0.
-fn eliminate(rows: [[Int; 4]], unknown: Int) -> List<[Int; 4]> {
+// [a, b, c, d, margin] says that as + bu + cv + d is above 0. With no margin, it may also be 0.
+type Row = [Int; 5]
+
+// One step of Fourier-Motzkin elimination.
+fn eliminate(rows: [Row], unknown: Int) -> List<Row> {
   var rest = rows.filter(row => row[unknown] == 0)
   for lower in rows.filter(row => row[unknown] > 0) {
     for upper in rows.filter(row => row[unknown] < 0) {
-      var sum = [0; 4]
-      for i in 0..4 {
+      var sum = [0; 5]
+      for i in 0..5 {
         sum[i] = upper[i] * lower[unknown] - lower[i] * upper[unknown]
       }
 

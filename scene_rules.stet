@@ -117,7 +117,7 @@ spec fn spans(room: Room, wall: Wall, block: Block) -> Spans {
 
 pub spec fn is_pane_of(block: Block, room: Room, area: WallArea) -> Bool {
   spans(room, area.wall, block)
-    == Spans { along: (area.from, area.to), out: (-1, 0), up: (area.bottom, area.top) }
+    == Spans { along: (area.from, area.to), out: (0, 0), up: (area.bottom, area.top) }
 }
 
 pub spec fn is_mirror_image(image: Block, room: Room, wall: Wall, block: Block) -> Bool {

@@ -1,5 +1,5 @@
 import ./model
-import ./plan { Limits, Obstacle, Plan, Room, Seat, Teacher, WallArea }
+import ./plan { Limits, Obstacle, Plan, Room, Seat, Teacher, Wall, WallArea, Window }
 import ./samples
 import ./views { Problem }
 
@@ -123,6 +123,22 @@ test "in a likely room, each view has just the problems that the model finds" (s
 test "in an odd room, each view has just the problems that the model finds" (seed: u32) {
   set_time_limit(120s)
   expect_model_views(samples.jumbled(seed))
+}
+
+// With this many edges, some window nearly always ends just where a view does.
+test "with narrow windows all round, just those that the model finds glare" (seed: u32) {
+  set_time_limit(120s)
+  var sample = samples.jumbled(seed)
+  sample.seats.truncate(1)
+  sample.pupils.retain(pupil => pupil.seat == "0")
+  for wall in Wall.all {
+    for from in 0..sample.room.length_of(wall) by 10 {
+      on = WallArea { wall, from, to: from + 5, bottom: 50, top: 150 }
+      sample.windows.push(Window { name: "slit", on })
+    }
+  }
+
+  expect_model_views(sample)
 }
 
 test "the room in which a body of no height once hid a view" {
