@@ -7,7 +7,8 @@ part proofs/geometry
 
 pub data Vector { x: Int, y: Int, z: Int }
 
-// A box whose sides are parallel to the walls. `low` and `high` are opposite corners.
+// A box whose sides are parallel to the walls. `low` and `high` are opposite corners. It may be
+// flat in x or in y, as a window is.
 pub data Block { low: Vector, high: Vector }
 
 // A place on the floor.
@@ -115,7 +116,7 @@ spec fn Point.is_in(self, stretch: Stretch) -> Bool {
     and @c >= 0
     and @d >= 0
     and @whole > 0
-    and if stretch is :in_front { shares <= @whole } else { shares >= @whole }
+    and if stretch is :in_front { shares < @whole } else { shares > @whole }
 }
 
 spec fn Point.mix(self, a: Int, b: Int, c: Int, d: Int) -> Int { @a * a + @b * b + @c * c + @d * d }
@@ -125,9 +126,14 @@ spec fn Point.is_inside(self, beam: Beam, block: Block) -> Bool {
   x = @mix(rays[0].x, rays[1].x, rays[2].x, rays[3].x)
   y = @mix(rays[0].y, rays[1].y, rays[2].y, rays[3].y)
   z = @mix(rays[0].z, rays[1].z, rays[2].z, rays[3].z)
-  (block.low.x - eye.x) * @whole < x < (block.high.x - eye.x) * @whole
-    and (block.low.y - eye.y) * @whole < y < (block.high.y - eye.y) * @whole
-    and (block.low.z - eye.z) * @whole < z < (block.high.z - eye.z) * @whole
+  within_x = (block.low.x - eye.x) * @whole < x < (block.high.x - eye.x) * @whole
+  within_y = (block.low.y - eye.y) * @whole < y < (block.high.y - eye.y) * @whole
+  within_z = (block.low.z - eye.z) * @whole < z < (block.high.z - eye.z) * @whole
+
+  // A line is inside a flat block where it crosses it, but not if it runs along it.
+  crosses_x = block.low.x == block.high.x and x == (block.low.x - eye.x) * @whole and x != 0
+  crosses_y = block.low.y == block.high.y and y == (block.low.y - eye.y) * @whole and y != 0
+  within_z and ((within_x and within_y) or (crosses_x and within_y) or (within_x and crosses_y))
 }
 
 // No point of this stretch of the beam is inside the block.

@@ -209,20 +209,12 @@ pub fn wall_panel(room: Room, area: WallArea) -> Panel {
   Panel { start, end, bottom: area.bottom, top: area.top }
 }
 
-// A window's glass, as a thin block just outside its wall.
+// A window's glass, as a flat block in its wall.
 pub fn pane(room: Room, area: WallArea) -> Block {
   claim is_pane_of(result, room, area)
 
   panel = wall_panel(room, area)
-  var block = Block { low: panel.start.at_height(area.bottom), high: panel.end.at_height(area.top) }
-  match area.wall {
-    :front => block.low.y -= 1
-    :back => block.high.y += 1
-    :left => block.low.x -= 1
-    :right => block.high.x += 1
-  }
-
-  block
+  Block { low: panel.start.at_height(area.bottom), high: panel.end.at_height(area.top) }
 }
 
 // Where a block would seem to be, if this wall were a mirror.

@@ -61,6 +61,7 @@ proof fn stretch_is_above(
   require bound.holds_for(rays), bound.begins_after(stretch, end), point.is_in(stretch)
 
   claim point.height(rays, bound.axis) >= end * point.whole
+  claim if end != 0 { point.height(rays, bound.axis) > end * point.whole }
 
   (a, b) = (bound.of_ray(rays[0]), bound.of_ray(rays[1]))
   (c, d) = (bound.of_ray(rays[2]), bound.of_ray(rays[3]))
@@ -80,9 +81,10 @@ proof fn mix_is_at_least(point: Point, least: Int, a: Int, b: Int, c: Int, d: In
 proof fn block_is_below(beam: Beam, block: Block, axis: Vector, point: Point) {
   require axis != Vector { x: 0, y: 0, z: 0 }
 
-  claim if point.is_inside(beam, block) {
-    point.height(beam.rays, axis) < reach(block, beam.eye, axis) * point.whole
-  }
+  spec end = reach(block, beam.eye, axis)
+
+  claim if point.is_inside(beam, block) { point.height(beam.rays, axis) <= end * point.whole }
+  claim if point.is_inside(beam, block) and end == 0 { point.height(beam.rays, axis) < 0 }
 
   (eye, rays) = (beam.eye, beam.rays)
   x = point.mix(rays[0].x, rays[1].x, rays[2].x, rays[3].x)
