@@ -35,6 +35,9 @@ pub PlanError is Shown {
 }
 
 pub fn Classroom.new(take plan: Plan) -> Classroom fails PlanError {
+  // What's judged is the whole plan, with each pupil in the seat that it names.
+  claim if succeeds { result.plan == plan and is_as_planned(result.seating, plan) }
+
   if plan.pupils.is_empty() { fail :no_pupils }
   check_names("seats", plan.seats.map(seat => seat.name))
   check_names("pupils", plan.pupils.map(pupil => pupil.name))
@@ -42,6 +45,14 @@ pub fn Classroom.new(take plan: Plan) -> Classroom fails PlanError {
   check_spacing(plan)
   seating = seat_pupils(plan)
   Classroom { plan: Frozen.of(plan), seating }
+}
+
+spec fn is_as_planned(seating: Seating, plan: Plan) -> Bool {
+  seating.seat_count == plan.seats.size
+    and seating.seat_of.size == plan.pupils.size
+    and every pupil, seat in seating.seat_of {
+      unicode.name_key(plan.seats[seat].name) == unicode.name_key(plan.pupils[pupil].seat)
+    }
 }
 
 // The classroom after whoever is in two seats has changed places. Either seat may be empty.
