@@ -89,7 +89,7 @@ These hold for every call that returns an answer. They reach from a `Plan` to th
 **Swaps**
 - Every pupil always has exactly one seat, and shares it with nobody. A suggested swap moves only those in its two seats.
 - If the swaps are made in order, none takes away anyone's pass or their sight of the teacher. Each raises somebody's grade, or lets somebody see the teacher.
-- No safe swap ranks above the one that's suggested, and at the end of the list none would give a better seating.
+- No safe swap ranks above the one that's suggested, and at the end of the list none would give a better seating. The search always ends.
 
 ## What's only tested
 - Measuring a turn, and telling which end of the board is on the left. What's proved about turning takes these as given.
@@ -99,4 +99,4 @@ These hold for every call that returns an answer. They reach from a `Plan` to th
 - All that's printed, that "Still failing" is about the seating after the last swap, and that the command exits with the code that was chosen. One test makes the printed moves in the plan, and checks it again after each.
 
 ## What's checked as it runs
-Overflow, indexes, and that a viewer and a signer are never in one place. It isn't proved that these checks never stop the program, or that the search for swaps ends. A test runs both commands on the largest room.
+Overflow, indexes, and that a viewer and a signer are never in one place. It isn't proved that these checks never stop the program. A test runs both commands on the largest room.

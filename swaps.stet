@@ -45,8 +45,18 @@ pub fn suggest(classroom: Classroom) -> List<Suggestion> {
   claim if result.last() is some(last) { is_unbeaten(last.after.grades, last.after) }
   claim if result.is_empty() { is_unbeaten(Graded(classroom).grades, Graded(classroom)) }
 
+  claim terminates
+
   var suggestions = List<Suggestion>(), current = Graded(classroom)
+  spec top_score = 2 * current.grades.size
   while best_swap(current) is some(suggestion) {
+    // Each swap raises the score, and no part of it can pass two for each pupil.
+    decreases (
+      top_score - score(current.grades).0,
+      top_score - score(current.grades).1,
+      top_score - score(current.grades).2,
+    )
+    invariant top_score == 2 * current.grades.size
     invariant if suggestions.last() is some(last) {
       last.after == current
     } else {
@@ -119,6 +129,7 @@ spec fn score_if_safe(start: Graded, a: Size, b: Size) -> (Int, Int, Int)? {
 // Of equally helpful swaps, the one whose seats come first in the plan wins.
 fn best_swap(before: Graded) -> Suggestion? {
   claim if result is some(step) { step.before == before and is_sound(step) }
+  claim if result is some(step) { score(step.after.grades) > score(before.grades) }
   claim is_unbeaten(if result is some(step) { step.after.grades } else { before.grades }, before)
 
   seat_count = before.classroom.plan.seats.size
@@ -153,6 +164,8 @@ fn best_swap(before: Graded) -> Suggestion? {
 
 // Seeing the teacher matters most, then passes, and then good grades.
 fn score(class: [Grades]) -> (Int, Int, Int) {
+  claim result.0 <= class.size and result.1 <= 2 * class.size and result.2 <= 2 * class.size
+
   (
     class.count(pupil => pupil.sees_teacher),
     class.count(pupil => pupil.lessons.passes) + class.count(pupil => pupil.discussion.passes),
