@@ -57,9 +57,9 @@ test "a pupil who fails is given the reasons, and the exit code is 1" with scena
 test "both commands count a pupil who fails only for lessons, or only for discussion"
     with scenarios {
   var sample = samples.two_pupils()
-  (max_distance, max_turn, row) = each(
-    (400, 90, "A     Asha    FAIL     good        1/1   1/1"),
-    (700, 60, "A     Asha    good     FAIL        0/1   1/1"),
+  (max_distance, max_turn, row, totals) = each(
+    (400, 90, "A     Asha    FAIL     good        1/1   1/1", "1 of 2 for lessons, 2"),
+    (700, 60, "A     Asha    good     FAIL        0/1   1/1", "2 of 2 for lessons, 1"),
   )
   sample.pupils[0].max_distance = max_distance
   sample.pupils[0].max_turn = max_turn
@@ -67,6 +67,7 @@ test "both commands count a pupil who fails only for lessons, or only for discus
   with_tool(() => {
     checked = run_on("check", sample)
     expect checked.exit_code == 1 and checked.stdout.lines()[1] == row
+    expect checked.stdout.lines()[4] == "Pupils who pass: {totals} for discussion."
     expect run_on("swaps", sample) == CommandResult { stdout }
   })
 }
