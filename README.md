@@ -74,7 +74,7 @@ pub fn seats_cut_off_from_the_teacher(json: [u8]) -> List<Text> {
 These hold for every call that returns an answer. They reach from a `Plan` to the survey and the swaps that are handed to `report`.
 
 **Views**
-- A plan that's accepted is judged as it was given, and each pupil starts in a seat with the name that it gives them.
+- A plan that's accepted is judged as it was given, and each pupil starts in a seat of the name that it asks for. No seat is on top of another, or of the teacher.
 - Every obstacle in the plan, and the head and body of the teacher and of each pupil, is in its place and at its full size. So are faces, hands, windows and the board. NOTES.md gives the sizes.
 - Each pupil is judged from their own seat, at their own height and with their own limits. The teacher has the class's distance limit. An empty seat has both of the class's limits, and the shortest pupil's height.
 - If a viewer is said to see a signer, no line from the viewer's eye to the face or hands goes through an obstacle or a third person, or on into a bright window. The signer is within the viewer's limits for distance and turning, and can turn at least side on.
@@ -95,7 +95,7 @@ These hold for every call that returns an answer. They reach from a `Plan` to th
 - Measuring a turn, and telling which end of the board is on the left. What's proved about turning takes these as given.
 - That a view isn't called spoiled when it's clear, and that the right obstruction is named. A program that called every view blocked would meet the claims about views. So on generated rooms, every view is compared with a model that works from the plan by other methods.
 - That seatings are ranked as the section on swaps says, and how ties are broken. These are compared with a model too.
-- Reading a plan from JSON, and which plans are refused.
+- Reading a plan from JSON, its other checks, and that a sound plan isn't refused.
 - All that's printed, that "Still failing" is about the seating after the last swap, and that the command exits with the code that was chosen. One test makes the printed moves in the plan, and checks it again after each.
 
 ## What's checked as it runs

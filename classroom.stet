@@ -3,7 +3,7 @@
 pub module
 
 import unicode
-import ./plan { Plan, Room, WallArea }
+import ./plan { Plan, Room, Seat, WallArea }
 import ./seating { Seating }
 
 // Everyone takes up a square of floor this wide.
@@ -12,6 +12,7 @@ pub const body_width = 30
 // `seating` says where the pupils are now. The plan keeps the seats that they started in.
 pub type Classroom { pub readonly plan: Frozen<Plan>, pub readonly seating: Seating }
   claim @seating.seat_of.size == @plan.pupils.size and @seating.seat_count == @plan.seats.size
+  claim has_room_for_everyone(@plan)
 
 pub type PlanError =
   | no_pupils
@@ -53,6 +54,18 @@ spec fn is_as_planned(seating: Seating, plan: Plan) -> Bool {
     and every pupil, seat in seating.seat_of {
       unicode.name_key(plan.seats[seat].name) == unicode.name_key(plan.pupils[pupil].seat)
     }
+}
+
+// No seat is on top of the teacher or of another seat.
+spec fn has_room_for_everyone(plan: Plan) -> Bool {
+  every at, seat in plan.seats {
+    is_apart(seat, plan.teacher.x, plan.teacher.y)
+      and every other in plan.seats[..at] { is_apart(seat, other.x, other.y) }
+  }
+}
+
+spec fn is_apart(seat: Seat, x: Int, y: Int) -> Bool {
+  max((seat.x - x).abs(), (seat.y - y).abs()) >= 30
 }
 
 // The classroom after whoever is in two seats has changed places. Either seat may be empty.

@@ -76,7 +76,8 @@ test "eyes are below the ceiling, and an obstacle's centre isn't past the back w
 
 test "a seat has to be 30 cm from any other, on every side" {
   (x, y) = (each(-30, -29, 29, 30), each(-30, -29, 29, 30))
-  too_close = "seat A and seat C are too close for two people to fit"
-  expect refusal(p => p.seats.push(Seat { name: "C", x: 200 + x, y: 400 + y }))
+  (other, other_x) = each(("A", 200), ("B", 400))
+  too_close = "seat {other} and seat C are too close for two people to fit"
+  expect refusal(p => p.seats.push(Seat { name: "C", x: other_x + x, y: 400 + y }))
     == if x.abs() == 30 or y.abs() == 30 { "accepted" } else { too_close }
 }
