@@ -4,7 +4,10 @@
 - **Whose are "their own limits"?** They could be the teachers' or the pupils'. The plan has both: limits for the class, which any pupil's own replace.
 - **What else does a pass need?** The spec only says that it needs the teacher's signing. Here lessons also need the whole board, and discussion needs a share of the classmates, which the teacher can set.
 - **How much of a face or of the hands may be hidden?** Here none, since a wrong pass costs a child more than a wrong failure. The sizes of bodies and of signing are estimates, which a teacher of Nepali Sign Language should look over.
-- **Should a very low eye height be refused?** The spec gives no least height, so any from 1 cm is accepted, though it's likely to be a slip and puts the hands below the floor.
+- **Should a very low eye height be refused?** The spec gives no least height, so any from 1 cm is accepted, though it's likely to be a slip and puts the hands below the floor. Such a slip can give a wrong pass: in the example, 14 for the teacher's 148 takes Maya from FAIL to good. The alternative is to refuse a teacher under 45 cm and a pupil under 30, which would also refuse a child who lies down.
+- **Should a board that's seen almost edge on pass?** Here it does, even from a seat against the board's own wall. The alternative is one more limit, for the slant.
+- **Should a wall hide the hands?** A teacher less than 30 cm from a wall, or a pupil less than 20, has part of their signing space in it when they turn to someone along that wall. Here they're still seen, since they'd sign a little farther out. The alternative is to fail that view, or to refuse such a place.
+- **Should a bright window behind or beside the board spoil it?** Here only a reflection does, and a plan may put the board over a bright window. The alternative is to call that glare, or to refuse the plan.
 
 ## Rules that must always hold
 1. A seat that can't see the teacher's face and hands never passes, however good its other views.

@@ -54,7 +54,7 @@ An empty seat is graded as if one more pupil joined the class there, as short as
 ## Swaps
 A swap exchanges two pupils, or moves one to an empty seat. The best one lets the most pupils see the teacher, then gives the most passes, and then the most good grades. It may take someone from good to fair. The list ends when no single swap would help, so it may miss a better seating that takes several moves at once.
 
-`swaps` takes about 2 seconds for 30 pupils, and up to a minute for 60. `check` takes under a second for either.
+`swaps` takes a few seconds for 30 pupils, and can take a minute and a half for 60. `check` takes under a second for either.
 
 ## The library
 The modules in this folder are the library, which opens no files and prints nothing. `sightlines.load` reads a plan from JSON and checks it, and `Classroom` checks a `Plan` that you've built. `survey.of` returns each seat's grades and views, `swaps.suggest` returns the swaps, and `report` puts either into words. In your own project, run `stet add DIR school/sightlines`, where DIR is this folder, and then:
@@ -77,7 +77,7 @@ These hold for every call that returns an answer. They reach from a `Plan` to th
 - A plan that's accepted is judged as it was given, and each pupil starts in a seat of the name that it asks for. No seat is on top of another, or of the teacher.
 - Every obstacle in the plan, and the head and body of the teacher and of each pupil, is in its place and at its full size. So are faces, hands, windows and the board. NOTES.md gives the sizes.
 - Each pupil is judged from their own seat, at their own height and with their own limits. The teacher has the class's distance limit. An empty seat has both of the class's limits, and the shortest pupil's height.
-- If a viewer is said to see a signer, no line from the viewer's eye to the face or hands goes through an obstacle or a third person, or on into a bright window. The signer is within the viewer's limits for distance and turning, and can turn at least side on.
+- If a viewer is said to see a signer, no line from the viewer's eye to the face or hands goes through an obstacle or a third person, or on into a bright window. The signer is within the viewer's limits for distance and turning, and can turn at least side on. Turns are taken to the nearest degree, and the walls and the floor aren't obstacles.
 - If a view of the board is called clear, no line to it goes through an obstacle or another person, and a shiny board reflects no bright window. Every centimetre of it is within the viewer's distance limit, and they can turn from one end to the other within their turning limit.
 - A view of a signer has a problem listed exactly if the signer isn't seen.
 
