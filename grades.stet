@@ -81,6 +81,8 @@ fn for_discussion(scene: Scene, pupil: Person) -> Grade {
   needed = classmates_needed(classmates.size, scene.plan.limits.classmates_percent)
   var unseen = 0
   prove classmates == scene.pupils.filter(other => other.who != pupil.who)
+
+  // The share that the teacher set comes to `needed` classmates.
   prove sees_enough_classmates(scene, pupil)
     == (classmates.count(other => follows(scene, pupil, other)) >= needed)
   for at, classmate in classmates {
