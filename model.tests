@@ -112,6 +112,7 @@ fn shapes(plan: Plan, left_out: [Who]) -> List<(Blocker, Block)> {
     eye = figure.eye
     shoulders = eye.z - if figure.who is :teacher { 22 } else { 18 }
     for (half, bottom, top) in [(15, 0, shoulders), (8, shoulders, eye.z + 12)] {
+      if top <= bottom { continue }  // Someone whose shoulders aren't above the floor has no body.
       low = Vector { x: eye.x - half, y: eye.y - half, z: bottom }
       high = Vector { x: eye.x + half, y: eye.y + half, z: top }
       found.push((:person(figure.who), Block { low, high }))

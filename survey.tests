@@ -144,3 +144,7 @@ test "with narrow windows all round, just those that the model finds glare" (see
 test "the room in which a body of no height once hid a view" {
   expect_model_views(samples.jumbled(101))
 }
+
+test "a room in which a pupil's shoulders are exactly at the floor" {
+  expect_model_views(samples.jumbled(194701857))
+}
